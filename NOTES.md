@@ -1,0 +1,18 @@
+# Notes
+
+## Open questions
+- **Does "an ordered node type" have to include floats?** A walk takes any type that can be a Map's
+  key. That's every ordered type that has no float in it, and variants and records too. A NaN isn't
+  equal to itself, so a walk could never tell that it had seen one. Use a float's `bits()` instead.
+
+## Rules that must always hold
+1. No node is yielded twice.
+2. With no limit and no pruning, every node that I can reach is yielded, and no other.
+3. The path that I get for a yielded node leads there from a start, along edges of my graph.
+4. Without pruning, breadth-first and iterative-deepening walks give me shortest paths, and exactly
+   the nodes within my limit.
+5. I'm never asked for the successors of a node that I pruned, or that's at my limit, or before the
+   walk needs them.
+6. A depth-first walk gives each edge its true kind, so it reports a back edge only if there's a
+   cycle, and an unrestricted one always does if it can reach a cycle.
+7. No graph is so deep that it overflows my call stack.
