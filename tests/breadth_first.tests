@@ -1,0 +1,46 @@
+import walks { BreadthFirst, Visit }
+import ./model { Graph, Node }
+
+data Unavailable {}
+
+fn visits(graph: Graph, starts: [Int]) -> List<Visit<Int>> {
+  var walk = BreadthFirst.new(starts), found = List<Visit<Int>>()
+  while walk.next(node => graph.successors(node)) is some(visit) { found.push(visit) }
+  found
+}
+
+test "nodes come level by level, in the order that they were listed" {
+  graph = Graph { edges: [(0, 2), (0, 1), (1, 3), (2, 4), (2, 0), (4, 3), (5, 0)] }
+  found = visits(graph, [0]).map(visit => (visit.node, visit.depth))
+  expect found == [(0, 0), (2, 1), (1, 1), (4, 2), (3, 2)]
+}
+
+test "each reachable node is yielded once, nearest first" (graph: Graph, roots: List<Node>) {
+  starts = roots.map(root => Int(root))
+  found = visits(graph, starts)
+  distances = graph.distances(starts)
+  expect found.size == distances.size
+  expect Map.of(found, visit => (visit.node, Int(visit.depth))) == distances
+  expect found.map(visit => visit.depth).is_sorted()
+}
+
+test "an endless graph is only asked about as far as it's walked" {
+  var walk = BreadthFirst.new([1]), asked = List<Int>(), found = List<Int>()
+  for _ in 0..5 {
+    visit = try walk.next(node => {
+      asked.push(node)
+      [2 * node, 2 * node + 1]
+    })
+
+    found.push(visit.node)
+  }
+
+  expect found == [1, 2, 3, 4, 5] and asked == [1, 2]
+}
+
+test "a walk carries on from where its successor function failed" {
+  var walk = BreadthFirst<Text>.new(["a"])
+  expect walk.next(_ => fail Unavailable {})?.node == "a"
+  expect walk.next(_ => fail Unavailable {}) fails Unavailable {}
+  expect walk.next(node => ["{node}b"])?.node == "ab"
+}

@@ -1,0 +1,31 @@
+// Small graphs, and slow, plain answers about them that are written from SPEC.md. Nothing here
+// calls the package.
+
+// With so few nodes, generated graphs are full of cycles, shortcuts and repeated edges.
+pub type Node = Int where 0 <= it < 8
+
+pub data Graph { edges: List<(Node, Node)> }
+
+pub fn Graph.successors(self, node: Int) -> List<Int> {
+  var targets = List<Int>()
+  for (source, target) in @edges {
+    if source == node { targets.push(target) }
+  }
+
+  targets
+}
+
+// The least number of edges from a start to each node that can be reached, found by relaxing every
+// edge until nothing can change.
+pub fn Graph.distances(self, starts: [Int]) -> Map<Int, Int> {
+  var distances = Map.of(starts, start => (start, 0))
+  for _ in @edges {
+    for (source, target) in @edges {
+      distance = (distances.get(source) else continue) + 1
+      if distances.get(target) is some(known) and known <= distance { continue }
+      distances[target] = distance
+    }
+  }
+
+  distances
+}
