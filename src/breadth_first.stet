@@ -32,3 +32,6 @@ pub fn BreadthFirst.next<N: Key + Copy + Owned, E>(
     }
   }
 }
+
+// Returns the nodes from a start to this one, including both, or none if it hasn't been yielded.
+pub fn BreadthFirst.path_to(self, node: N) -> List<N>? { @tree.path_to(node) }

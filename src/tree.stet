@@ -30,6 +30,18 @@ pub fn Tree.add(edit self, take node: N, parent: Id?) -> Visit<N> {
   Visit { node, depth }
 }
 
+// Returns the nodes from a start to this one, including both, or none if it hasn't been yielded.
+pub fn Tree.path_to(self, node: N) -> List<N>? {
+  var path: List<N> = [node], id = try @origins.position(node)
+  while @origins.value_at(id).parent is some(parent) {
+    path.push(@node(parent))
+    id = parent
+  }
+
+  path.reverse()
+  path
+}
+
 // Returns the nodes in the opposite order, so that `pop` hands them out in the caller's.
 pub fn to_stack<N: Owned>(take nodes: List<N>) -> List<N> {
   nodes.reverse()

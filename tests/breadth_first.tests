@@ -44,3 +44,24 @@ test "a walk carries on from where its successor function failed" {
   expect walk.next(_ => fail Unavailable {}) fails Unavailable {}
   expect walk.next(node => ["{node}b"])?.node == "ab"
 }
+
+test "the nodes that have been yielded have paths, and no others" (graph: Graph, start: Node) {
+  var walk = BreadthFirst<Int>.new([start]), depths = Map<Int, Int>()
+  expect walk.path_to(start) is none
+  while walk.next(node => graph.successors(node)) is some(visit) {
+    depths[visit.node] = visit.depth
+    for node in 0..8 {
+      if depths.get(node) is some(depth) {
+        expect graph.is_path(try walk.path_to(node), [start], node, depth)
+      } else {
+        expect walk.path_to(node) is none
+      }
+    }
+  }
+}
+
+test "a path of 200,000 edges doesn't overflow the stack" {
+  var walk = BreadthFirst.new([0])
+  while walk.next(n => if n < 200_000 { [n + 1] } else { [] }) is not none {}
+  expect walk.path_to(200_000) == List.filled_by(200_001, n => n)
+}

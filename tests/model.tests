@@ -29,3 +29,13 @@ pub fn Graph.distances(self, starts: [Int]) -> Map<Int, Int> {
 
   distances
 }
+
+// Whether the path leads from a start to the node, along exactly `depth` of the graph's edges.
+pub fn Graph.is_path(self, path: [Int], starts: [Int], node: Int, depth: Int) -> Bool {
+  if path.size != depth + 1 or not starts.has(path[0]) or path[depth] != node { return false }
+  for step in 0..depth {
+    if not @successors(path[step]).has(path[step + 1]) { return false }
+  }
+
+  true
+}
