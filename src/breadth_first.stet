@@ -1,4 +1,4 @@
-import ./tree { Id, Tree, Visit, to_stack }
+import ./tree { Id, Tree, Visit }
 
 // A walk that yields the nearest nodes first. It asks for a node's successors at most once.
 pub type BreadthFirst<N: Key + Copy + Owned> {
@@ -6,13 +6,14 @@ pub type BreadthFirst<N: Key + Copy + Owned> {
   // The nodes are expanded in the order that they were yielded, so the tree is also the queue. This
   // is the node that was expanded last, or none while the starts are being yielded.
   parent: Id?,
-  // Its successors that haven't been looked at yet.
+  // Its successors that haven't been looked at yet, last first.
   pending: List<N>,
 }
 
-// Begins a walk. The starts are at depth 0, and are yielded first.
-pub fn BreadthFirst.new(starts: [N]) -> BreadthFirst<N> {
-  BreadthFirst { tree: Tree.new(), parent: none, pending: starts.reversed() }
+// Begins a walk. The starts are at depth 0, and are yielded first. With a limit, the walk yields
+// only the nodes that are at most that many edges from a start.
+pub fn BreadthFirst.new(starts: [N], limit: Size? = none) -> BreadthFirst<N> {
+  BreadthFirst { tree: Tree.new(limit), parent: none, pending: starts.reversed() }
 }
 
 // Yields the next node, or none if the walk is over. If `successors` fails then so does this, and
@@ -21,16 +22,28 @@ pub fn BreadthFirst.next<N: Key + Copy + Owned, E>(
   edit self,
   successors: fn(N) -> List<N> fails E,
 ) -> Visit<N>? fails E {
+  @tree.resume()
   loop {
     if @pending.pop() is some(node) {
       if not @tree.has(node) { return @tree.add(node, @parent) }
     } else {
       id = if @parent is some(last) { last + 1 } else { 0 }
       if id == @tree.size() { return none }
-      @pending = to_stack(successors(@tree.node(id)))
+      @pending = @tree.expand(id, successors)
       @parent = id
     }
   }
+}
+
+// Whether the last call of `next` yielded a node, which is when `prune` may be called.
+pub fn BreadthFirst.can_prune(self) -> Bool { @tree.can_prune }
+
+// Keeps the walk from ever asking for the successors of the node that it has just yielded. It may
+// still reach them by other routes.
+pub fn BreadthFirst.prune(edit self) {
+  require @can_prune()
+
+  @tree.prune_newest()
 }
 
 // Returns the nodes from a start to this one, including both, or none if it hasn't been yielded.

@@ -1,5 +1,5 @@
 import walks { BreadthFirst, Visit }
-import ./model { Graph, Node }
+import ./model { Graph, Node, Search }
 
 data Unavailable {}
 
@@ -64,4 +64,37 @@ test "a path of 200,000 edges doesn't overflow the stack" {
   var walk = BreadthFirst.new([0])
   while walk.next(n => if n < 200_000 { [n + 1] } else { [] }) is not none {}
   expect walk.path_to(200_000) == List.filled_by(200_001, n => n)
+}
+
+test "limits and pruning cut off just what lies behind them" (search: Search) {
+  var walk = BreadthFirst.new(search.starts(), search.depth_limit())
+  var found = List<Visit<Int>>(), asked = List<Int>()
+  while walk.next(node => {
+    asked.push(node)
+    search.graph.successors(node)
+  }) is some(visit) {
+    found.push(visit)
+    if search.prunes(visit.node) { walk.prune() }
+  }
+
+  expect found.size == search.distances().size
+  expect Map.of(found, visit => (visit.node, Int(visit.depth))) == search.distances()
+
+  expanded = found.filter(visit => search.expands(visit.node, visit.depth))
+  expect asked == expanded.map(visit => visit.node)
+}
+
+test "a limit of 0 yields the starts, and asks nothing" {
+  var walk = BreadthFirst.new([7], limit: 0)
+  expect walk.next(_ => fail Unavailable {}) == Visit { node: 7, depth: 0 }
+  expect walk.next(_ => fail Unavailable {}) is none
+}
+
+test "only a node that has just been yielded can be pruned" {
+  var walk = BreadthFirst.new([0])
+  expect not walk.can_prune()
+  expect walk.next(_ => []) is not none and walk.can_prune()
+  expect walk.next(_ => fail Unavailable {}) fails Unavailable {}
+  expect not walk.can_prune()
+  expect walk.next(_ => []) is none and not walk.can_prune()
 }

@@ -39,3 +39,25 @@ pub fn Graph.is_path(self, path: [Int], starts: [Int], node: Int, depth: Int) ->
 
   true
 }
+
+pub type Limit = Int where 0 <= it < 5
+
+// A graph, and all that a user chooses about a walk of it.
+pub data Search { graph: Graph, roots: List<Node>, limit: Limit?, pruned: List<Node> }
+
+pub fn Search.starts(self) -> List<Int> { @roots.map(root => Int(root)) }
+
+pub fn Search.depth_limit(self) -> Size? { @limit.map(limit => Size(limit)) }
+
+pub fn Search.prunes(self, node: Int) -> Bool { @pruned.any(each => each == node) }
+
+// Whether a node that's yielded at this depth should have its successors followed.
+pub fn Search.expands(self, node: Int, depth: Int) -> Bool {
+  not @prunes(node) and (@limit is none or (@limit is some(limit) and depth < limit))
+}
+
+// The distances of the nodes within the limit, by routes that don't go through a pruned node.
+pub fn Search.distances(self) -> Map<Int, Int> {
+  open = Graph { edges: @graph.edges.filter(((source, _)) => not @prunes(source)) }
+  open.distances(@starts()).filter((_, distance) => distance <= (@limit else distance))
+}
