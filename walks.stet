@@ -11,6 +11,7 @@
 pub module
 
 import ./src/breadth_first
+import ./src/depth_first
 import ./src/tree
 
 // What `next` yields: a `node`, and its `depth`, which is the number of edges on the path to it.
@@ -18,3 +19,6 @@ pub type Visit<N> = tree.Visit<N>
 
 // Yields the nearest nodes first.
 pub type BreadthFirst<N: Key + Copy + Owned> = breadth_first.BreadthFirst<N>
+
+// Follows each route as far as it goes before it backs up.
+pub type DepthFirst<N: Key + Copy + Owned> = depth_first.DepthFirst<N>
