@@ -20,5 +20,14 @@ pub type Visit<N> = tree.Visit<N>
 // Yields the nearest nodes first.
 pub type BreadthFirst<N: Key + Copy + Owned> = breadth_first.BreadthFirst<N>
 
-// Follows each route as far as it goes before it backs up.
+// Follows each route as far as it goes before it backs up, and can classify the edges.
 pub type DepthFirst<N: Key + Copy + Owned> = depth_first.DepthFirst<N>
+
+// What `DepthFirst.next_event` yields: `:visit(Visit)`, `:edge(Edge)` or `:finish(node)`.
+pub type Event<N> = depth_first.Event<N>
+
+// An edge from a `source` to a `target`, and its `kind`.
+pub type Edge<N> = depth_first.Edge<N>
+
+// One of `:tree`, `:back`, `:forward` and `:cross`. A back edge closes a cycle.
+pub type EdgeKind = depth_first.EdgeKind

@@ -1,5 +1,17 @@
 import ./tree { Id, Tree, Visit }
 
+// Where an edge's target stood when the walk followed that edge.
+pub type EdgeKind =
+  | tree     // It was new, and is yielded next.
+  | back     // It was on the route to the source, or was the source, so the edge closes a cycle.
+  | forward  // It was finished, and had been reached through the source.
+  | cross    // It was finished, and had been reached before the source.
+
+pub data Edge<N> { source: N, target: N, kind: EdgeKind }
+
+// A node's `visit` and `finish` enclose its edges, and all that the walk first reached by them.
+pub type Event<N> = visit(Visit<N>) | edge(Edge<N>) | finish(N)
+
 // A node on the route that the walk is exploring.
 type Frame<N> {
   id: Id,
@@ -16,13 +28,15 @@ pub type DepthFirst<N: Key + Copy + Owned> {
   starts: List<N>,
   // This takes the place of the call stack. A frame's index is its node's depth.
   route: List<Frame<N>>,
+  // The target of the tree edge that has just been reported.
+  discovered: N?,
 }
 
 // Begins a walk, which explores from each start in turn, and skips one that it has already reached.
 // A limit counts edges along the route that the walk took, so it can miss a node that has a shorter
 // route.
 pub fn DepthFirst.new(starts: [N], limit: Size? = none) -> DepthFirst<N> {
-  DepthFirst { tree: Tree.new(limit), starts: starts.reversed(), route: [] }
+  DepthFirst { tree: Tree.new(limit), starts: starts.reversed(), route: [], discovered: none }
 }
 
 // Yields the next node, or none if the walk is over. If `successors` fails then so does this, and
@@ -31,21 +45,32 @@ pub fn DepthFirst.next<N: Key + Copy + Owned, E>(
   edit self,
   successors: fn(N) -> List<N> fails E,
 ) -> Visit<N>? fails E {
-  @tree.resume()
-  while edit @route.last() is some(frame) {
-    if frame.pending is none { frame.pending = @tree.expand(frame.id, successors) }
-    if edit frame.pending is some(pending) and pending.pop() is some(target) {
-      if not @tree.has(target) { return @enter(target) }
-    } else {
-      _ = @route.pop()
-    }
-  }
-
-  while @starts.pop() is some(start) {
-    if not @tree.has(start) { return @enter(start) }
+  while @next_event(successors) is some(event) {
+    if event is :visit(visit) { return visit }
   }
 
   none
+}
+
+// Like `next`, but also stops at each edge, and at each node that the walk backs out of. The two
+// can be mixed. The edges of a node that's pruned or at the limit are never seen.
+pub fn DepthFirst.next_event<N: Key + Copy + Owned, E>(
+  edit self,
+  successors: fn(N) -> List<N> fails E,
+) -> Event<N>? fails E {
+  @tree.resume()
+  if @discovered.take() is some(node) { return :visit(@enter(node)) }
+  edit frame = @route.last() else return :visit(try @enter_next_start())
+  source = frame.id
+  if frame.pending is none { frame.pending = @tree.expand(source, successors) }
+  if edit frame.pending is some(pending) and pending.pop() is some(target) {
+    kind = @classify(source, target)
+    if kind is :tree { @discovered = target }
+    return :edge(Edge { source: @tree.node(source), target, kind })
+  }
+
+  _ = @route.pop()
+  :finish(@tree.node(source))
 }
 
 // Whether the walk's last step yielded a node, which is when `prune` may be called.
@@ -62,6 +87,34 @@ pub fn DepthFirst.prune(edit self) {
 // Returns the route that the walk took from a start to this node, including both, or none if the
 // node hasn't been yielded.
 pub fn DepthFirst.path_to(self, node: N) -> List<N>? { @tree.path_to(node) }
+
+// Returns the cycle that one of this walk's back edges closes, from its target to its source, so
+// that each node leads to the next and the last to the first. It's none for any other kind of edge.
+pub fn DepthFirst.cycle_of(self, edge: Edge<N>) -> List<N>? {
+  if edge.kind is not :back { return none }
+  var path = try @path_to(edge.source)
+  path.split_off(try path.find(edge.target))
+}
+
+// The source is the node at the end of the route.
+fn DepthFirst.classify(self, source: Id, target: N) -> EdgeKind {
+  id = @tree.find(target) else return :tree
+  if @route.get(@tree.depth(id))?.id == id {
+    :back
+  } else if id > source {
+    :forward
+  } else {
+    :cross
+  }
+}
+
+fn DepthFirst.enter_next_start(edit self) -> Visit<N>? {
+  while @starts.pop() is some(start) {
+    if not @tree.has(start) { return @enter(start) }
+  }
+
+  none
+}
 
 // Extends the route to a node that's new.
 fn DepthFirst.enter(edit self, take node: N) -> Visit<N> {

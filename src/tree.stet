@@ -24,6 +24,8 @@ pub fn Tree.size(self) -> Size { @origins.size }
 
 pub fn Tree.has(self, node: N) -> Bool { @origins.has(node) }
 
+pub fn Tree.find(self, node: N) -> Id? { try @origins.position(node) }
+
 pub fn Tree.node(self, id: Id) -> read N { @origins.key_at(id) }
 
 pub fn Tree.depth(self, id: Id) -> Size { @origins.value_at(id).depth }

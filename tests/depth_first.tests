@@ -1,30 +1,58 @@
-import walks { DepthFirst, Visit }
+import walks { DepthFirst, Edge, EdgeKind, Event, Visit }
 import ./model { Graph, Node, Search }
 
 data Unavailable {}
 
 // What the textbook's recursive search does.
-data Recursion { visits: List<Visit<Int>> = [], asked: List<Int> = [] }
+data Recursion {
+  visits: List<Visit<Int>> = [],
+  asked: List<Int> = [],
+  events: List<Event<Int>> = [],
+  // The route to each node that has been seen, including that node.
+  routes: Map<Int, List<Int>> = Map(),
+}
 
 fn Recursion.of(search: Search) -> Recursion {
   var recursion = Recursion {}
   for start in search.starts() {
-    if not recursion.has_seen(start) { recursion.explore(search, start, 0) }
+    if not recursion.routes.has(start) { recursion.explore(search, start, []) }
   }
 
   recursion
 }
 
-fn Recursion.has_seen(self, node: Int) -> Bool { @visits.any(visit => visit.node == node) }
-
-fn Recursion.explore(edit self, search: Search, node: Int, depth: Size) {
-  @visits.push(Visit { node, depth })
-  if search.expands(node, depth) {
+fn Recursion.explore(edit self, search: Search, node: Int, ancestors: [Int]) {
+  route = ancestors + [node]
+  @routes[node] = route
+  visit = Visit { node, depth: ancestors.size }
+  @visits.push(visit)
+  @events.push(:visit(visit))
+  if search.expands(node, visit.depth) {
     @asked.push(node)
     for target in search.graph.successors(node) {
-      if not @has_seen(target) { @explore(search, target, depth + 1) }
+      kind = @kind(node, target)
+      @events.push(:edge(Edge { source: node, target, kind }))
+      if kind is :tree { @explore(search, target, route) }
     }
   }
+
+  @events.push(:finish(node))
+}
+
+// An edge's kind, by its definition in terms of ancestors.
+fn Recursion.kind(self, source: Int, target: Int) -> EdgeKind {
+  if not @routes.has(target) { return :tree }
+  if @routes[source].has(target) { return :back }
+  if @routes[target].has(source) { :forward } else { :cross }
+}
+
+fn edges(graph: Graph, start: Int) -> List<Edge<Int>> {
+  var walk = DepthFirst.new([start]), found = List<Edge<Int>>()
+  while walk.next_event(node => graph.successors(node)) is some(event) {
+    if event is :edge(edge) { found.push(edge) }
+  }
+
+  found
 }
 
 fn nodes(graph: Graph, start: Int, limit: Size? = none) -> List<Int> {
@@ -75,4 +103,49 @@ test "a route of 200,000 edges doesn't overflow the stack" {
   var walk = DepthFirst.new([0])
   while walk.next(n => if n < 200_000 { [n + 1] } else { [] }) is not none {}
   expect walk.path_to(200_000) == List.filled_by(200_001, n => n)
+}
+
+test "edges are classified as tree, back, forward or cross" {
+  graph = Graph { edges: [(0, 1), (1, 2), (2, 0), (0, 2), (0, 3), (3, 1)] }
+  expect edges(graph, 0).map(edge => edge.kind) == [:tree, :tree, :back, :forward, :tree, :cross]
+}
+
+test "a loop is a back edge, and a tree edge that's repeated is a forward one" {
+  graph = Graph { edges: [(0, 0), (0, 1), (0, 1)] }
+  expect edges(graph, 0).map(edge => edge.kind) == [:back, :tree, :forward]
+}
+
+test "its events are those of a recursive search" (search: Search) {
+  var walk = DepthFirst.new(search.starts(), search.depth_limit()), events = List<Event<Int>>()
+  while walk.next_event(node => search.graph.successors(node)) is some(event) {
+    events.push(event)
+    expect walk.can_prune() == (event is :visit(_))
+    if event is :visit(visit) and search.prunes(visit.node) { walk.prune() }
+  }
+
+  expect events == Recursion.of(search).events
+}
+
+test "next yields the target of a tree edge that next_event has just reported" {
+  var walk = DepthFirst.new([0])
+  expect walk.next(n => [n + 1])?.node == 0
+  expect walk.next_event(n => [n + 1]) == :edge(Edge { source: 0, target: 1, kind: :tree })
+  expect walk.path_to(1) is none
+  expect walk.next(n => [n + 1]) == Visit { node: 1, depth: 1 }
+}
+
+test "there's a back edge exactly if a cycle can be reached" (graph: Graph, start: Node) {
+  has_cycle = graph.distances([start]).any((node, _) => graph.is_on_cycle(node))
+  expect edges(graph, start).any(edge => edge.kind is :back) == has_cycle
+}
+
+test "each back edge has a real cycle, and no other edge has one" (graph: Graph, start: Node) {
+  var walk = DepthFirst<Int>.new([start])
+  while walk.next_event(node => graph.successors(node)) is some(event) {
+    :edge(edge) = event else continue
+    expect (walk.cycle_of(edge) is not none) == (edge.kind is :back)
+    cycle = walk.cycle_of(edge) else continue
+    expect graph.is_path(cycle + [edge.target], [edge.target], edge.target, cycle.size)
+    expect cycle.last() == edge.source and Set.of(cycle).size == cycle.size
+  }
 }

@@ -40,6 +40,8 @@ pub fn Graph.is_path(self, path: [Int], starts: [Int], node: Int, depth: Int) ->
   true
 }
 
+pub fn Graph.is_on_cycle(self, node: Int) -> Bool { @distances(@successors(node)).has(node) }
+
 pub type Limit = Int where 0 <= it < 5
 
 // A graph, and all that a user chooses about a walk of it.
