@@ -12,6 +12,7 @@ pub module
 
 import ./src/breadth_first
 import ./src/depth_first
+import ./src/iterative_deepening
 import ./src/tree
 
 // What `next` yields: a `node`, and its `depth`, which is the number of edges on the path to it.
@@ -22,6 +23,10 @@ pub type BreadthFirst<N: Key + Copy + Owned> = breadth_first.BreadthFirst<N>
 
 // Follows each route as far as it goes before it backs up, and can classify the edges.
 pub type DepthFirst<N: Key + Copy + Owned> = depth_first.DepthFirst<N>
+
+// Goes depth first in rounds that each reach one edge further, and so yields the nearest nodes
+// first.
+pub type IterativeDeepening<N: Key + Copy + Owned> = iterative_deepening.IterativeDeepening<N>
 
 // What `DepthFirst.next_event` yields: `:visit(Visit)`, `:edge(Edge)` or `:finish(node)`.
 pub type Event<N> = depth_first.Event<N>

@@ -1,3 +1,4 @@
+import ./frame { Frame }
 import ./tree { Id, Tree, Visit }
 
 // Where an edge's target stood when the walk followed that edge.
@@ -12,21 +13,13 @@ pub data Edge<N> { source: N, target: N, kind: EdgeKind }
 // A node's `visit` and `finish` enclose its edges, and all that the walk first reached by them.
 pub type Event<N> = visit(Visit<N>) | edge(Edge<N>) | finish(N)
 
-// A node on the route that the walk is exploring.
-type Frame<N> {
-  id: Id,
-  // Its successors that haven't been looked at yet, last first. It's none until the walk moves on
-  // from the node, so that there's a chance to prune it.
-  pending: List<N>? = none,
-}
-
 // A walk that follows each route as far as it goes before it backs up, as a recursive search would.
 // It asks for a node's successors at most once.
 pub type DepthFirst<N: Key + Copy + Owned> {
   tree: Tree<N>,
   // The starts that haven't been looked at yet, last first.
   starts: List<N>,
-  // This takes the place of the call stack. A frame's index is its node's depth.
+  // A frame's index is its node's depth.
   route: List<Frame<N>>,
   // The target of the tree edge that has just been reported.
   discovered: N?,
@@ -62,8 +55,7 @@ pub fn DepthFirst.next_event<N: Key + Copy + Owned, E>(
   if @discovered.take() is some(node) { return :visit(@enter(node)) }
   edit frame = @route.last() else return :visit(try @enter_next_start())
   source = frame.id
-  if frame.pending is none { frame.pending = @tree.expand(source, successors) }
-  if edit frame.pending is some(pending) and pending.pop() is some(target) {
+  if frame.next_successor(@tree, successors) is some(target) {
     kind = @classify(source, target)
     if kind is :tree { @discovered = target }
     return :edge(Edge { source: @tree.node(source), target, kind })
@@ -119,6 +111,6 @@ fn DepthFirst.enter_next_start(edit self) -> Visit<N>? {
 // Extends the route to a node that's new.
 fn DepthFirst.enter(edit self, take node: N) -> Visit<N> {
   parent = @route.last()?.id
-  @route.push(Frame { id: @tree.size() })
+  @route.push(Frame.new(@tree.size()))
   @tree.add(node, parent)
 }

@@ -28,6 +28,8 @@ pub fn Tree.find(self, node: N) -> Id? { try @origins.position(node) }
 
 pub fn Tree.node(self, id: Id) -> read N { @origins.key_at(id) }
 
+pub fn Tree.parent(self, id: Id) -> Id? { @origins.value_at(id).parent }
+
 pub fn Tree.depth(self, id: Id) -> Size { @origins.value_at(id).depth }
 
 // Records a node that's about to be yielded.
@@ -70,7 +72,7 @@ pub fn Tree.expand<N: Key + Copy + Owned, E>(
 // Returns the nodes from a start to this one, including both, or none if it hasn't been yielded.
 pub fn Tree.path_to(self, node: N) -> List<N>? {
   var path: List<N> = [node], id = try @origins.position(node)
-  while @origins.value_at(id).parent is some(parent) {
+  while @parent(id) is some(parent) {
     path.push(@node(parent))
     id = parent
   }

@@ -1,0 +1,22 @@
+import ./tree { Id, Tree }
+
+// A node on the route that a walk is exploring. A list of these takes the place of the call stack.
+pub type Frame<N: Key + Copy + Owned> {
+  pub readonly id: Id,
+  // Its successors that haven't been looked at yet, last first. It's none until the walk moves on
+  // from the node, so that there's a chance to prune it.
+  pending: List<N>?,
+}
+
+pub fn Frame.new(id: Id) -> Frame<N> { Frame { id, pending: none } }
+
+// Hands out the successors that the walk should follow, one at a time.
+pub fn Frame.next_successor<N: Key + Copy + Owned, E>(
+  edit self,
+  tree: Tree<N>,
+  successors: fn(N) -> List<N> fails E,
+) -> N? fails E {
+  if @pending is none { @pending = tree.expand(@id, successors) }
+  edit pending = try @pending
+  pending.pop()
+}

@@ -1,0 +1,94 @@
+import random
+import walks { BreadthFirst, IterativeDeepening, Visit }
+import ./model { Graph, Node, Search }
+
+data Unavailable {}
+
+test "it yields the nodes within the limit once each, by shortest paths" (search: Search) {
+  var walk = IterativeDeepening.new(search.starts(), search.depth_limit())
+  var found = List<Visit<Int>>(), asked = Set<Int>()
+  while walk.next(node => {
+    asked.add(node)
+    search.graph.successors(node)
+  }) is some(visit) {
+    found.push(visit)
+    if search.prunes(visit.node) { walk.prune() }
+  }
+
+  expect found.size == search.distances().size
+  expect Map.of(found, visit => (visit.node, Int(visit.depth))) == search.distances()
+  for visit in found {
+    path = try walk.path_to(visit.node)
+    expect search.graph.is_path(path, search.starts(), visit.node, visit.depth)
+  }
+
+  expanded = found.filter(visit => search.expands(visit.node, visit.depth))
+  expect asked == Set.of(expanded.map(visit => visit.node))
+}
+
+test "it yields in the same order as a breadth-first walk" (graph: Graph, start: Node) {
+  var walk = IterativeDeepening<Int>.new([start]), twin = BreadthFirst<Int>.new([start])
+  for _ in 0..10 {
+    expect walk.next(node => graph.successors(node)) == twin.next(node => graph.successors(node))
+  }
+}
+
+test "successors may come in a new order each time" (graph: Graph, start: Node, seed: u64) {
+  var walk = IterativeDeepening<Int>.new([start]), rng = random.new(seed), found = Map<Int, Int>()
+  while walk.next(node => shuffled(graph.successors(node), edit rng)) is some(visit) {
+    expect found.put(visit.node, visit.depth) is none
+  }
+
+  expect found == graph.distances([start])
+}
+
+fn shuffled(take nodes: List<Int>, edit rng: random.Rng) -> List<Int> {
+  rng.shuffle(edit nodes)
+  nodes
+}
+
+test "it ends, with no node twice, even if the graph keeps changing" (seed: u64) {
+  var walk = IterativeDeepening.new([0]), rng = random.new(seed), found = Set<Int>()
+  while walk.next(_ => [rng.below(20), rng.below(20)]) is some(visit) {
+    expect not found.has(visit.node) and (try walk.path_to(visit.node)).size == visit.depth + 1
+    found.add(visit.node)
+  }
+}
+
+test "each round asks again, but only as far as the walk has gone" {
+  var walk = IterativeDeepening.new([1]), asked = List<Int>()
+  for node in 1..=5 {
+    expect walk.next(n => {
+      asked.push(n)
+      [2 * n, 2 * n + 1]
+    })?.node == node
+  }
+
+  expect asked == [1, 1, 2]
+}
+
+test "a round asks about a node once, though there are 2^60 routes to it" {
+  // Each level has two nodes, and each of those lists both of the next level's twice.
+  var walk = IterativeDeepening.new([(0, 0)], limit: 60), calls = 0
+  while walk.next(((level, _)) => {
+    calls += 1
+    two_ways(level + 1)
+  }) is not none {}
+
+  expect calls == 60 * 60
+}
+
+fn two_ways(level: Int) -> List<(Int, Int)> { [(level, 0), (level, 1), (level, 0), (level, 1)] }
+
+test "a huge limit doesn't keep a finished walk going" {
+  var walk = IterativeDeepening.new([0], limit: 1 << 50)
+  expect walk.next(_ => [0])?.node == 0 and walk.next(_ => [0]) is none
+}
+
+test "a walk carries on from where its successor function failed" {
+  var walk = IterativeDeepening<Text>.new(["a"])
+  expect walk.next(_ => fail Unavailable {})?.node == "a" and walk.can_prune()
+  expect walk.next(_ => fail Unavailable {}) fails Unavailable {}
+  expect not walk.can_prune()
+  expect walk.next(node => ["{node}b"])?.node == "ab"
+}
