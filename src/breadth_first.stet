@@ -9,6 +9,11 @@ pub type BreadthFirst<N: Key + Copy + Owned> {
   // Its successors that haven't been looked at yet, last first.
   pending: List<N>,
 }
+  claim if @parent is some(id) {
+    id < @tree.size()
+      and (@pending.is_empty() or @tree.may_expand(id))
+      and (id < @tree.size() - 1 or not @tree.can_prune)
+  }
 
 // Begins a walk. The starts are at depth 0, and are yielded first. With a limit, the walk yields
 // only the nodes that are at most that many edges from a start.
@@ -22,6 +27,8 @@ pub fn BreadthFirst.next<N: Key + Copy + Owned, E>(
   edit self,
   successors: fn(N) -> List<N> fails E,
 ) -> Visit<N>? fails E {
+  claim @tree.has_recorded(old @tree, if succeeds { result } else { none })
+
   @tree.resume()
   loop {
     if @pending.pop() is some(node) {

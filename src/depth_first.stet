@@ -1,4 +1,4 @@
-import ./frame { Frame }
+import ./frame { Frame, is_route }
 import ./tree { Id, Tree, Visit }
 
 // Where an edge's target stood when the walk followed that edge.
@@ -24,6 +24,13 @@ pub type DepthFirst<N: Key + Copy + Owned> {
   // The target of the tree edge that has just been reported.
   discovered: N?,
 }
+  claim is_route(@route, @tree)
+  claim if @discovered is some(node) {
+    not @tree.has(node)
+      and not @tree.can_prune
+      and @route.last() is some(frame)
+      and @tree.may_expand(frame.id)
+  }
 
 // Begins a walk, which explores from each start in turn, and skips one that it has already reached.
 // A limit counts edges along the route that the walk took, so it can miss a node that has a shorter
@@ -38,7 +45,11 @@ pub fn DepthFirst.next<N: Key + Copy + Owned, E>(
   edit self,
   successors: fn(N) -> List<N> fails E,
 ) -> Visit<N>? fails E {
+  claim @tree.has_recorded(old @tree, if succeeds { result } else { none })
+
   while @next_event(successors) is some(event) {
+    invariant @tree.has_recorded(old @tree, none)
+
     if event is :visit(visit) { return visit }
   }
 
@@ -51,6 +62,12 @@ pub fn DepthFirst.next_event<N: Key + Copy + Owned, E>(
   edit self,
   successors: fn(N) -> List<N> fails E,
 ) -> Event<N>? fails E {
+  claim if succeeds and result is some(:visit(visit)) {
+    @tree.has_recorded(old @tree, visit)
+  } else {
+    @tree.has_recorded(old @tree, none)
+  }
+
   @tree.resume()
   if @discovered.take() is some(node) { return :visit(@enter(node)) }
   edit frame = @route.last() else return :visit(try @enter_next_start())
@@ -101,6 +118,8 @@ fn DepthFirst.classify(self, source: Id, target: N) -> EdgeKind {
 }
 
 fn DepthFirst.enter_next_start(edit self) -> Visit<N>? {
+  proved require @route.is_empty()
+
   while @starts.pop() is some(start) {
     if not @tree.has(start) { return @enter(start) }
   }
@@ -110,6 +129,9 @@ fn DepthFirst.enter_next_start(edit self) -> Visit<N>? {
 
 // Extends the route to a node that's new.
 fn DepthFirst.enter(edit self, take node: N) -> Visit<N> {
+  proved require not @tree.has(node) and @discovered is none
+  proved require if @route.last() is some(frame) { @tree.may_expand(frame.id) }
+
   parent = @route.last()?.id
   @route.push(Frame.new(@tree.size()))
   @tree.add(node, parent)

@@ -20,3 +20,19 @@ pub fn Frame.next_successor<N: Key + Copy + Owned, E>(
   edit pending = try @pending
   pending.pop()
 }
+
+// Whether the frames lead down the tree from a start, and hold no successors of a node that's
+// pruned, or still could be, or is at the limit.
+pub spec fn is_route<N: Key + Copy + Owned>(route: [Frame<N>], tree: Tree<N>) -> Bool {
+  every depth, frame in route {
+    frame.id < tree.size()
+      and tree.depth(frame.id) == depth
+      and (depth == 0 or tree.parent(frame.id) == route[depth - 1].id)
+      and if frame.pending is some(pending) {
+        (pending.is_empty() or tree.may_expand(frame.id))
+          and (frame.id < tree.size() - 1 or not tree.can_prune)
+      } else {
+        true
+      }
+  }
+}

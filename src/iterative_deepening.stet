@@ -1,4 +1,4 @@
-import ./frame { Frame }
+import ./frame { Frame, is_route }
 import ./tree { Tree, Visit }
 
 // A walk that goes depth first in rounds, each one edge deeper than the last, and yields the nodes
@@ -18,6 +18,8 @@ pub type IterativeDeepening<N: Key + Copy + Owned> {
   // Whether this round has stopped at a node that a deeper one would expand.
   needs_another_round: Bool,
 }
+  claim is_route(@route, @tree)
+  claim @last_rounds.size == @tree.size() and @starts_tried <= @starts.size
 
 // Begins a walk. The starts are at depth 0, and are yielded first. With a limit, the walk yields
 // only the nodes that are at most that many edges from a start.
@@ -40,6 +42,8 @@ pub fn IterativeDeepening.next<N: Key + Copy + Owned, E>(
   edit self,
   successors: fn(N) -> List<N> fails E,
 ) -> Visit<N>? fails E {
+  claim @tree.has_recorded(old @tree, if succeeds { result } else { none })
+
   @tree.resume()
   loop {
     if @route.is_empty() and @starts_tried == @starts.size {
@@ -77,6 +81,8 @@ fn IterativeDeepening.next_target<N: Key + Copy + Owned, E>(
   edit self,
   successors: fn(N) -> List<N> fails E,
 ) -> N? fails E {
+  proved require not @tree.can_prune and (@route.size > 0 or @starts_tried < @starts.size)
+
   if @route.is_empty() {
     @starts_tried += 1
     return @starts[@starts_tried - 1]
@@ -96,6 +102,8 @@ fn IterativeDeepening.next_target<N: Key + Copy + Owned, E>(
 
 // Extends the route to the target if that's worth doing, and returns a Visit if it's new.
 fn IterativeDeepening.follow(edit self, take target: N) -> Visit<N>? {
+  proved require if @route.last() is some(frame) { @tree.may_expand(frame.id) }
+
   parent = @route.last()?.id
   if @tree.find(target) is some(id) {
     // Entering a node only from its parent, and only once, keeps a round linear in the graph's size

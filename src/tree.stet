@@ -17,6 +17,25 @@ pub type Tree<N: Key + Copy + Owned> {
   // Whether the walk is paused at the newest node, and so hasn't asked for its successors.
   pub readonly can_prune: Bool,
 }
+  claim if @can_prune { @origins.size > 0 }
+
+  // A node is one deeper than its parent, which came earlier, wasn't pruned and was within the
+  // limit.
+  claim every id in 0..@origins.size {
+    origin = @origins.value_at(id)
+    if origin.parent is some(parent) {
+      parent < id
+        and origin.depth == @origins.value_at(parent).depth + 1
+        and is_open(@origins.value_at(parent), @limit)
+    } else {
+      origin.depth == 0
+    }
+  }
+
+fn is_open(origin: Origin, limit: Size?) -> Bool {
+  if limit is some(deepest) and origin.depth >= deepest { return false }
+  not origin.is_pruned
+}
 
 pub fn Tree.new(limit: Size?) -> Tree<N> { Tree { origins: Map(), limit, can_prune: false } }
 
@@ -34,6 +53,12 @@ pub fn Tree.depth(self, id: Id) -> Size { @origins.value_at(id).depth }
 
 // Records a node that's about to be yielded.
 pub fn Tree.add(edit self, take node: N, parent: Id?) -> Visit<N> {
+  proved require not @has(node)
+  proved require if parent is some(id) { id < @size() and @may_expand(id) }
+
+  claim result.node == old node and @has_added(old self, result)
+  claim @parent(@size() - 1) == parent and @can_prune
+
   depth = if parent is some(id) { @depth(id) + 1 } else { 0 }
   @origins[node] = Origin { parent, depth }
   @can_prune = true
@@ -50,11 +75,7 @@ pub fn Tree.prune_newest(edit self) {
 }
 
 // Whether a walk may ask for this node's successors.
-pub fn Tree.may_expand(self, id: Id) -> Bool {
-  origin = @origins.value_at(id)
-  if @limit is some(limit) and origin.depth >= limit { return false }
-  not origin.is_pruned
-}
+pub fn Tree.may_expand(self, id: Id) -> Bool { is_open(@origins.value_at(id), @limit) }
 
 // Returns the successors that a walk should follow from this node, last first, so that `pop` hands
 // them out in the caller's order.
@@ -71,12 +92,59 @@ pub fn Tree.expand<N: Key + Copy + Owned, E>(
 
 // Returns the nodes from a start to this one, including both, or none if it hasn't been yielded.
 pub fn Tree.path_to(self, node: N) -> List<N>? {
-  var path: List<N> = [node], id = try @origins.position(node)
+  claim (result is not none) == @has(node)
+  claim if result is some(path) { @find(node) is some(id) and path == @lineage(id) }
+  claim terminates
+
+  var path: List<N> = [node], id = try @find(node)
+  spec last = id
   while @parent(id) is some(parent) {
+    invariant id < @size() and path.size > 0 and path[path.size - 1] == @node(id)
+    invariant @lineage(last) == @lineage(id) + path[..path.size - 1].reversed()
+    decreases id
+
     path.push(@node(parent))
     id = parent
   }
 
   path.reverse()
   path
+}
+
+// The claims are written in terms of these definitions, which are never compiled.
+
+// A node's ancestors, from its start down, and then the node itself.
+pub spec fn Tree.lineage(self, id: Int) -> [N] {
+  decreases id
+  claim if 0 <= id < @size() {
+    result.size == @depth(id) + 1 and result[@depth(id)] == @node(id)
+  }
+
+  if not 0 <= id < @size() { return [] }
+  if @parent(id) is some(parent) { @lineage(parent) + [@node(id)] } else { [@node(id)] }
+}
+
+// Whether all that the earlier tree recorded is still here, unchanged.
+pub spec fn Tree.keeps(self, earlier: Tree<N>) -> Bool {
+  @limit == earlier.limit and earlier.origins.entry_list().is_prefix_of(@origins.entry_list())
+}
+
+// Whether this is the earlier tree with one more node, which is new.
+pub spec fn Tree.has_added(self, earlier: Tree<N>, visit: Visit<N>) -> Bool {
+  id = earlier.size()
+  not earlier.has(visit.node)
+    and @keeps(earlier)
+    and @size() == id + 1
+    and @node(id) == visit.node
+    and @depth(id) == visit.depth
+    and not @origins.value_at(id).is_pruned
+}
+
+// Whether a step of a walk recorded the node that it yielded, and nothing else.
+pub spec fn Tree.has_recorded(self, earlier: Tree<N>, yielded: Visit<N>?) -> Bool {
+  if yielded is some(visit) {
+    @has_added(earlier, visit)
+  } else {
+    @keeps(earlier) and @size() == earlier.size()
+  }
 }
