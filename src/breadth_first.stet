@@ -14,11 +14,22 @@ pub type BreadthFirst<N: Key + Copy + Owned> {
       and (@pending.is_empty() or @tree.may_expand(id))
       and (id < @tree.size() - 1 or not @tree.can_prune)
   }
+  claim every id in 0..@tree.size() {
+    @tree.depth(id) <= @tree.depth_below(@parent)
+      and every earlier in 0..id { @tree.depth(earlier) <= @tree.depth(id) }
+  }
+  claim if @tree.is_steady() {
+    every node in @pending { @tree.leads(@parent, node) }
+  }
+  claim if @tree.is_steady() { @tree.covers(@parent, @pending) }
+  claim if @tree.is_steady() and @parent is some(last) {
+    @tree.covers(none, []) and every id in 0..last { @tree.covers(id, []) }
+  }
 
 // Begins a walk. The starts are at depth 0, and are yielded first. With a limit, the walk yields
 // only the nodes that are at most that many edges from a start.
 pub fn BreadthFirst.new(starts: [N], limit: Size? = none) -> BreadthFirst<N> {
-  BreadthFirst { tree: Tree.new(limit), parent: none, pending: starts.reversed() }
+  BreadthFirst { tree: Tree.new(starts, limit), parent: none, pending: starts.reversed() }
 }
 
 // Yields the next node, or none if the walk is over. If `successors` fails then so does this, and
@@ -29,8 +40,15 @@ pub fn BreadthFirst.next<N: Key + Copy + Owned, E>(
 ) -> Visit<N>? fails E {
   claim @tree.has_recorded(old @tree, if succeeds { result } else { none })
 
+  claim if (old @tree).agrees_with(successors) { @tree.agrees_with(successors) }
+  claim if succeeds and @tree.is_steady() {
+    if result is some(visit) { @tree.is_complete_to(visit.depth - 1) } else { @tree.is_complete() }
+  }
+
   @tree.resume()
   loop {
+    invariant if (old @tree).agrees_with(successors) { @tree.agrees_with(successors) }
+
     if @pending.pop() is some(node) {
       if not @tree.has(node) { return @tree.add(node, @parent) }
     } else {

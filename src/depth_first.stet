@@ -1,4 +1,4 @@
-import ./frame { Frame, is_route }
+import ./frame { Frame, enter, is_route }
 import ./tree { Id, Tree, Visit }
 
 // Where an edge's target stood when the walk followed that edge.
@@ -31,12 +31,19 @@ pub type DepthFirst<N: Key + Copy + Owned> {
       and @route.last() is some(frame)
       and @tree.may_expand(frame.id)
   }
+  claim if @tree.is_steady() and @discovered is some(node) { @tree.leads(@route.last()?.id, node) }
+  claim every start in @starts { @tree.leads(none, start) }
 
 // Begins a walk, which explores from each start in turn, and skips one that it has already reached.
 // A limit counts edges along the route that the walk took, so it can miss a node that has a shorter
 // route.
 pub fn DepthFirst.new(starts: [N], limit: Size? = none) -> DepthFirst<N> {
-  DepthFirst { tree: Tree.new(limit), starts: starts.reversed(), route: [], discovered: none }
+  DepthFirst {
+    tree: Tree.new(starts, limit),
+    starts: starts.reversed(),
+    route: [],
+    discovered: none,
+  }
 }
 
 // Yields the next node, or none if the walk is over. If `successors` fails then so does this, and
@@ -69,10 +76,10 @@ pub fn DepthFirst.next_event<N: Key + Copy + Owned, E>(
   }
 
   @tree.resume()
-  if @discovered.take() is some(node) { return :visit(@enter(node)) }
+  if @discovered.take() is some(node) { return :visit(enter(edit @route, edit @tree, node)) }
   edit frame = @route.last() else return :visit(try @enter_next_start())
   source = frame.id
-  if frame.next_successor(@tree, successors) is some(target) {
+  if frame.next_successor(edit @tree, successors) is some(target) {
     kind = @classify(source, target)
     if kind is :tree { @discovered = target }
     return :edge(Edge { source: @tree.node(source), target, kind })
@@ -121,18 +128,8 @@ fn DepthFirst.enter_next_start(edit self) -> Visit<N>? {
   proved require @route.is_empty()
 
   while @starts.pop() is some(start) {
-    if not @tree.has(start) { return @enter(start) }
+    if not @tree.has(start) { return enter(edit @route, edit @tree, start) }
   }
 
   none
-}
-
-// Extends the route to a node that's new.
-fn DepthFirst.enter(edit self, take node: N) -> Visit<N> {
-  proved require not @tree.has(node) and @discovered is none
-  proved require if @route.last() is some(frame) { @tree.may_expand(frame.id) }
-
-  parent = @route.last()?.id
-  @route.push(Frame.new(@tree.size()))
-  @tree.add(node, parent)
 }

@@ -1,4 +1,4 @@
-import ./tree { Id, Tree }
+import ./tree { Id, Tree, Visit }
 
 // A node on the route that a walk is exploring. A list of these takes the place of the call stack.
 pub type Frame<N: Key + Copy + Owned> {
@@ -13,12 +13,32 @@ pub fn Frame.new(id: Id) -> Frame<N> { Frame { id, pending: none } }
 // Hands out the successors that the walk should follow, one at a time.
 pub fn Frame.next_successor<N: Key + Copy + Owned, E>(
   edit self,
-  tree: Tree<N>,
+  edit tree: Tree<N>,
   successors: fn(N) -> List<N> fails E,
 ) -> N? fails E {
+  proved require @id < tree.size()
+
   if @pending is none { @pending = tree.expand(@id, successors) }
   edit pending = try @pending
   pending.pop()
+}
+
+// Extends the route to a node that's new.
+pub fn enter<N: Key + Copy + Owned>(
+  edit route: List<Frame<N>>,
+  edit tree: Tree<N>,
+  take node: N,
+) -> Visit<N> {
+  proved require not tree.has(node)
+  proved require if route.last() is some(frame) {
+    frame.id < tree.size() and tree.may_expand(frame.id)
+  }
+
+  proved require if tree.is_steady() { tree.leads(route.last()?.id, node) }
+
+  parent = route.last()?.id
+  route.push(Frame.new(tree.size()))
+  tree.add(node, parent)
 }
 
 // Whether the frames lead down the tree from a start, and hold no successors of a node that's
@@ -30,6 +50,7 @@ pub spec fn is_route<N: Key + Copy + Owned>(route: [Frame<N>], tree: Tree<N>) ->
       and (depth == 0 or tree.parent(frame.id) == route[depth - 1].id)
       and if frame.pending is some(pending) {
         (pending.is_empty() or tree.may_expand(frame.id))
+          and (not tree.is_steady() or every node in pending { tree.leads(frame.id, node) })
           and (frame.id < tree.size() - 1 or not tree.can_prune)
       } else {
         true

@@ -1,4 +1,4 @@
-import ./frame { Frame, is_route }
+import ./frame { Frame, enter, is_route }
 import ./tree { Tree, Visit }
 
 // A walk that goes depth first in rounds, each one edge deeper than the last, and yields the nodes
@@ -20,12 +20,13 @@ pub type IterativeDeepening<N: Key + Copy + Owned> {
 }
   claim is_route(@route, @tree)
   claim @last_rounds.size == @tree.size() and @starts_tried <= @starts.size
+  claim every node: N { @tree.leads(none, node) == @starts.has(node) }
 
 // Begins a walk. The starts are at depth 0, and are yielded first. With a limit, the walk yields
 // only the nodes that are at most that many edges from a start.
 pub fn IterativeDeepening.new(starts: [N], limit: Size? = none) -> IterativeDeepening<N> {
   IterativeDeepening {
-    tree: Tree.new(limit),
+    tree: Tree.new(starts, limit),
     starts,
     round: 0,
     last_rounds: [],
@@ -91,7 +92,7 @@ fn IterativeDeepening.next_target<N: Key + Copy + Owned, E>(
   depth = @route.size - 1
   edit frame = @route[depth]
   if depth < @round {
-    if frame.next_successor(@tree, successors) is some(target) { return target }
+    if frame.next_successor(edit @tree, successors) is some(target) { return target }
   } else if @tree.may_expand(frame.id) {
     @needs_another_round = true
   }
@@ -103,6 +104,7 @@ fn IterativeDeepening.next_target<N: Key + Copy + Owned, E>(
 // Extends the route to the target if that's worth doing, and returns a Visit if it's new.
 fn IterativeDeepening.follow(edit self, take target: N) -> Visit<N>? {
   proved require if @route.last() is some(frame) { @tree.may_expand(frame.id) }
+  proved require if @tree.is_steady() { @tree.leads(@route.last()?.id, target) }
 
   parent = @route.last()?.id
   if @tree.find(target) is some(id) {
@@ -117,6 +119,5 @@ fn IterativeDeepening.follow(edit self, take target: N) -> Visit<N>? {
   }
 
   @last_rounds.push(@round)
-  @route.push(Frame.new(@tree.size()))
-  @tree.add(target, parent)
+  enter(edit @route, edit @tree, target)
 }

@@ -14,6 +14,8 @@ pub type Tree<N: Key + Copy + Owned> {
   // and each node is stored only once.
   origins: Map<N, Origin>,
   limit: Size?,
+  starts: ProofOnly<List<N>>,
+  answers: ProofOnly<Answers<N>>,
   // Whether the walk is paused at the newest node, and so hasn't asked for its successors.
   pub readonly can_prune: Bool,
 }
@@ -32,12 +34,35 @@ pub type Tree<N: Key + Copy + Owned> {
     }
   }
 
+  // Each node is a start, or was given as a successor of its parent.
+  claim if @answers.are_steady {
+    every id in 0..@origins.size {
+      node = @origins.key_at(id)
+      if @origins.value_at(id).parent is some(parent) {
+        @answers.first.get(@origins.key_at(parent)) is some(nodes) and nodes.has(node)
+      } else {
+        @starts.has(node)
+      }
+    }
+  }
+
 fn is_open(origin: Origin, limit: Size?) -> Bool {
   if limit is some(deepest) and origin.depth >= deepest { return false }
   not origin.is_pruned
 }
 
-pub fn Tree.new(limit: Size?) -> Tree<N> { Tree { origins: Map(), limit, can_prune: false } }
+pub fn Tree.new(starts: [N], limit: Size?) -> Tree<N> {
+  claim result.size() == 0 and result.is_steady()
+  claim every node: N { result.leads(none, node) == starts.has(node) }
+
+  Tree {
+    origins: Map(),
+    limit,
+    starts: proof_only(starts),
+    answers: proof_only(Answers { first: SpecMap<N, List<N>>(), are_steady: true }),
+    can_prune: false,
+  }
+}
 
 pub fn Tree.size(self) -> Size { @origins.size }
 
@@ -55,7 +80,9 @@ pub fn Tree.depth(self, id: Id) -> Size { @origins.value_at(id).depth }
 pub fn Tree.add(edit self, take node: N, parent: Id?) -> Visit<N> {
   proved require not @has(node)
   proved require if parent is some(id) { id < @size() and @may_expand(id) }
+  proved require if @is_steady() { @leads(parent, node) }
 
+  claim identical(@answers, old @answers)
   claim result.node == old node and @has_added(old self, result)
   claim @parent(@size() - 1) == parent and @can_prune
 
@@ -80,12 +107,21 @@ pub fn Tree.may_expand(self, id: Id) -> Bool { is_open(@origins.value_at(id), @l
 // Returns the successors that a walk should follow from this node, last first, so that `pop` hands
 // them out in the caller's order.
 pub fn Tree.expand<N: Key + Copy + Owned, E>(
-  self,
+  edit self,
   id: Id,
   successors: fn(N) -> List<N> fails E,
 ) -> List<N> fails E {
+  proved require id < @size()
+
+  claim if succeeds and @is_steady() {
+    @has_asked(id) and every node: N { result.has(node) == @leads(id, node) }
+  }
+
+  claim if (old self).agrees_with(successors) { @agrees_with(successors) }
+
   if not @may_expand(id) { return [] }
   var nodes = successors(@node(id))
+  @answers = proof_only(@answers.with_answer(@node(id), nodes))
   nodes.reverse()
   nodes
 }
@@ -126,7 +162,9 @@ pub spec fn Tree.lineage(self, id: Int) -> [N] {
 
 // Whether all that the earlier tree recorded is still here, unchanged.
 pub spec fn Tree.keeps(self, earlier: Tree<N>) -> Bool {
-  @limit == earlier.limit and earlier.origins.entry_list().is_prefix_of(@origins.entry_list())
+  @limit == earlier.limit
+    and @starts == earlier.starts
+    and earlier.origins.entry_list().is_prefix_of(@origins.entry_list())
 }
 
 // Whether this is the earlier tree with one more node, which is new.
@@ -147,4 +185,71 @@ pub spec fn Tree.has_recorded(self, earlier: Tree<N>, yielded: Visit<N>?) -> Boo
   } else {
     @keeps(earlier) and @size() == earlier.size()
   }
+}
+
+// What the successor function has said so far, which is all that a proof knows of the graph. Its
+// answers are steady if it has never changed its mind about a node.
+spec data Answers<N: Key + Copy + Owned> { first: SpecMap<N, List<N>>, are_steady: Bool }
+
+spec fn Answers.with_answer(self, node: N, nodes: List<N>) -> Answers<N> {
+  if @first.get(node) is some(earlier) {
+    Answers { first: @first, are_steady: @are_steady and earlier == nodes }
+  } else {
+    Answers { first: @first.with_entry(node, nodes), are_steady: @are_steady }
+  }
+}
+
+pub spec fn Tree.is_steady(self) -> Bool { @answers.are_steady }
+
+// Whether the answers are those that this function gives.
+pub spec fn Tree.agrees_with<N: Key + Copy + Owned, E>(
+  self,
+  successors: fn(N) -> List<N> fails E,
+) -> Bool {
+  @is_steady() and every node, answer in @answers.first {
+    if successors(node) returns nodes { nodes == answer }
+  }
+}
+
+// Whether the walk has this node's successors, or shouldn't ask for them.
+pub spec fn Tree.has_asked(self, id: Id) -> Bool {
+  id < @size() and (@answers.first.has(@node(id)) or not @may_expand(id))
+}
+
+// Whether the walk has been told to go on from this parent to this node. With no parent, that's
+// whether the node is a start.
+pub spec fn Tree.leads(self, parent: Id?, node: N) -> Bool {
+  id = parent else return @starts.has(node)
+  id < @size()
+    and @may_expand(id)
+    and @answers.first.get(@node(id)) is some(nodes)
+    and nodes.has(node)
+}
+
+// The depth of a parent's children.
+pub spec fn Tree.depth_below(self, parent: Id?) -> Int {
+  if parent is some(id) and id < @size() { @depth(id) + 1 } else { 0 }
+}
+
+pub spec fn Tree.has_within(self, node: N, depth: Int) -> Bool {
+  @find(node) is some(id) and @depth(id) <= depth
+}
+
+// Whether each of a parent's targets is pending, or has been yielded no more than a level below it.
+pub spec fn Tree.covers(self, parent: Id?, pending: [N]) -> Bool {
+  if parent is some(id) and not @has_asked(id) { return false }
+  every node: N {
+    if @leads(parent, node) { pending.has(node) or @has_within(node, @depth_below(parent)) }
+  }
+}
+
+// Whether the walk has followed every edge that could lead to a node at this depth or less.
+pub spec fn Tree.is_complete_to(self, depth: Int) -> Bool {
+  (depth < 0 or @covers(none, [])) and every id in 0..@size() {
+    if @depth(id) < depth { @covers(id, []) }
+  }
+}
+
+pub spec fn Tree.is_complete(self) -> Bool {
+  @covers(none, []) and every id in 0..@size() { @covers(id, []) }
 }
