@@ -1,4 +1,4 @@
-import ./frame { Frame, enter, is_route }
+import ./frame { Frame, enter, is_on_route, is_route }
 import ./tree { Id, Tree, Visit }
 
 // Where an edge's target stood when the walk followed that edge.
@@ -34,6 +34,23 @@ pub type DepthFirst<N: Key + Copy + Owned> {
   claim if @tree.is_steady() and @discovered is some(node) { @tree.leads(@route.last()?.id, node) }
   claim every start in @starts { @tree.leads(none, start) }
 
+  // Nothing has been dropped: each start and each edge has been followed, or is still waiting.
+  claim @tree.reaches(none, @starts)
+  claim if @tree.is_steady() {
+    every id in 0..@tree.size() { is_on_route(@route, @tree, id) or @tree.reaches(id, []) }
+  }
+  claim if @tree.is_steady() {
+    every frame in @route {
+      if frame.pending is some(pending) {
+        @tree.has_asked(frame.id) and every node: N {
+          if @tree.leads(frame.id, node) {
+            pending.has(node) or @tree.has(node) or @discovered == node
+          }
+        }
+      }
+    }
+  }
+
 // Begins a walk, which explores from each start in turn, and skips one that it has already reached.
 // A limit counts edges along the route that the walk took, so it can miss a node that has a shorter
 // route.
@@ -53,9 +70,12 @@ pub fn DepthFirst.next<N: Key + Copy + Owned, E>(
   successors: fn(N) -> List<N> fails E,
 ) -> Visit<N>? fails E {
   claim @tree.has_recorded(old @tree, if succeeds { result } else { none })
+  claim if (old @tree).agrees_with(successors) { @tree.agrees_with(successors) }
+  claim if succeeds and result is none and @tree.is_steady() { @tree.is_closed() }
 
   while @next_event(successors) is some(event) {
     invariant @tree.has_recorded(old @tree, none)
+    invariant if (old @tree).agrees_with(successors) { @tree.agrees_with(successors) }
 
     if event is :visit(visit) { return visit }
   }
@@ -75,12 +95,15 @@ pub fn DepthFirst.next_event<N: Key + Copy + Owned, E>(
     @tree.has_recorded(old @tree, none)
   }
 
+  claim if (old @tree).agrees_with(successors) { @tree.agrees_with(successors) }
+  claim if succeeds and result is none and @tree.is_steady() { @tree.is_closed() }
+
   @tree.resume()
   if @discovered.take() is some(node) { return :visit(enter(edit @route, edit @tree, node)) }
   edit frame = @route.last() else return :visit(try @enter_next_start())
   source = frame.id
   if frame.next_successor(edit @tree, successors) is some(target) {
-    kind = @classify(source, target)
+    kind = classify(@route, @tree, source, target)
     if kind is :tree { @discovered = target }
     return :edge(Edge { source: @tree.node(source), target, kind })
   }
@@ -112,20 +135,22 @@ pub fn DepthFirst.cycle_of(self, edge: Edge<N>) -> List<N>? {
   path.split_off(try path.find(edge.target))
 }
 
-// The source is the node at the end of the route.
-fn DepthFirst.classify(self, source: Id, target: N) -> EdgeKind {
-  id = @tree.find(target) else return :tree
-  if @route.get(@tree.depth(id))?.id == id {
-    :back
-  } else if id > source {
-    :forward
-  } else {
-    :cross
-  }
+// Classifies an edge from the node at the end of the route.
+fn classify<N: Key + Copy + Owned>(
+  route: [Frame<N>],
+  tree: Tree<N>,
+  source: Id,
+  target: N,
+) -> EdgeKind {
+  id = tree.find(target) else return :tree
+  if route.get(tree.depth(id))?.id == id { :back } else if id > source { :forward } else { :cross }
 }
 
 fn DepthFirst.enter_next_start(edit self) -> Visit<N>? {
   proved require @route.is_empty()
+
+  claim @tree.has_recorded(old @tree, result) and @tree.has_same_answers(old @tree)
+  claim if result is none { @starts.is_empty() and @route.is_empty() }
 
   while @starts.pop() is some(start) {
     if not @tree.has(start) { return enter(edit @route, edit @tree, start) }

@@ -5,7 +5,7 @@ pub type Frame<N: Key + Copy + Owned> {
   pub readonly id: Id,
   // Its successors that haven't been looked at yet, last first. It's none until the walk moves on
   // from the node, so that there's a chance to prune it.
-  pending: List<N>?,
+  pub readonly pending: List<N>?,
 }
 
 pub fn Frame.new(id: Id) -> Frame<N> { Frame { id, pending: none } }
@@ -56,4 +56,8 @@ pub spec fn is_route<N: Key + Copy + Owned>(route: [Frame<N>], tree: Tree<N>) ->
         true
       }
   }
+}
+
+pub spec fn is_on_route<N: Key + Copy + Owned>(route: [Frame<N>], tree: Tree<N>, id: Id) -> Bool {
+  id < tree.size() and tree.depth(id) < route.size and route[tree.depth(id)].id == id
 }

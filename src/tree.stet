@@ -82,7 +82,7 @@ pub fn Tree.add(edit self, take node: N, parent: Id?) -> Visit<N> {
   proved require if parent is some(id) { id < @size() and @may_expand(id) }
   proved require if @is_steady() { @leads(parent, node) }
 
-  claim identical(@answers, old @answers)
+  claim @has_same_answers(old self)
   claim result.node == old node and @has_added(old self, result)
   claim @parent(@size() - 1) == parent and @can_prune
 
@@ -201,6 +201,10 @@ spec fn Answers.with_answer(self, node: N, nodes: List<N>) -> Answers<N> {
 
 pub spec fn Tree.is_steady(self) -> Bool { @answers.are_steady }
 
+pub spec fn Tree.has_same_answers(self, other: Tree<N>) -> Bool {
+  identical(@answers, other.answers)
+}
+
 // Whether the answers are those that this function gives.
 pub spec fn Tree.agrees_with<N: Key + Copy + Owned, E>(
   self,
@@ -252,4 +256,17 @@ pub spec fn Tree.is_complete_to(self, depth: Int) -> Bool {
 
 pub spec fn Tree.is_complete(self) -> Bool {
   @covers(none, []) and every id in 0..@size() { @covers(id, []) }
+}
+
+// Whether each node that a parent leads to is pending, or has been yielded at any depth.
+pub spec fn Tree.reaches(self, parent: Id?, pending: [N]) -> Bool {
+  if parent is some(id) and not @has_asked(id) { return false }
+  every node: N {
+    if @leads(parent, node) { pending.has(node) or @has(node) }
+  }
+}
+
+// Whether no edge that the walk should follow leads out of the tree.
+pub spec fn Tree.is_closed(self) -> Bool {
+  @reaches(none, []) and every id in 0..@size() { @reaches(id, []) }
 }
