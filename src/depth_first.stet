@@ -33,6 +33,7 @@ pub type DepthFirst<N: Key + Copy + Owned> {
   }
   claim if @tree.is_steady() and @discovered is some(node) { @tree.leads(@route.last()?.id, node) }
   claim every start in @starts { @tree.leads(none, start) }
+  claim is_nested(@route, @tree)
 
   // Nothing has been dropped: each start and each edge has been followed, or is still waiting.
   claim @tree.reaches(none, @starts)
@@ -98,6 +99,13 @@ pub fn DepthFirst.next_event<N: Key + Copy + Owned, E>(
   claim if (old @tree).agrees_with(successors) { @tree.agrees_with(successors) }
   claim if succeeds and result is none and @tree.is_steady() { @tree.is_closed() }
 
+  // An edge is one that the successor function gave, and has its true kind.
+  claim if succeeds and result is some(:edge(edge)) {
+    @tree.find(edge.source) is some(id)
+      and edge.kind == kind_of(@tree, id, edge.target)
+      and (not @tree.is_steady() or @tree.leads(id, edge.target))
+  }
+
   @tree.resume()
   if @discovered.take() is some(node) { return :visit(enter(edit @route, edit @tree, node)) }
   edit frame = @route.last() else return :visit(try @enter_next_start())
@@ -142,7 +150,13 @@ fn classify<N: Key + Copy + Owned>(
   source: Id,
   target: N,
 ) -> EdgeKind {
+  proved require is_route(route, tree) and is_nested(route, tree) and route.last()?.id == source
+
+  claim result == kind_of(tree, source, target)
+
   id = tree.find(target) else return :tree
+  proof ancestors_are_the_route(route, tree, route.size - 1, id)
+  proof if id >= source { later_nodes_descend(tree, source, id) }
   if route.get(tree.depth(id))?.id == id { :back } else if id > source { :forward } else { :cross }
 }
 
@@ -157,4 +171,49 @@ fn DepthFirst.enter_next_start(edit self) -> Visit<N>? {
   }
 
   none
+}
+
+// An edge's kind, by its definition in terms of ancestors.
+spec fn kind_of<N: Key + Copy + Owned>(tree: Tree<N>, source: Id, target: N) -> EdgeKind {
+  id = tree.find(target) else return :tree
+  if tree.is_ancestor(id, source) { return :back }
+  if tree.is_ancestor(source, id) { :forward } else { :cross }
+}
+
+// Whether each node that came after one on the route was reached from that one, or from a later
+// one.
+spec fn is_nested<N: Key + Copy + Owned>(route: [Frame<N>], tree: Tree<N>) -> Bool {
+  every depth, frame in route {
+    (every above in 0..depth { route[above].id < frame.id }) and encloses(tree, frame.id)
+  }
+}
+
+spec fn encloses<N: Key + Copy + Owned>(tree: Tree<N>, ancestor: Id) -> Bool {
+  every id in ancestor + 1..tree.size() { tree.parent(id) is some(parent) and parent >= ancestor }
+}
+
+proof fn later_nodes_descend<N: Key + Copy + Owned>(tree: Tree<N>, ancestor: Id, id: Id) {
+  require encloses(tree, ancestor), ancestor <= id < tree.size()
+  decreases id
+
+  claim tree.is_ancestor(ancestor, id)
+
+  if id > ancestor and tree.parent(id) is some(parent) {
+    later_nodes_descend(tree, ancestor, parent)
+  }
+}
+
+proof fn ancestors_are_the_route<N: Key + Copy + Owned>(
+  route: [Frame<N>],
+  tree: Tree<N>,
+  depth: Int,
+  id: Id,
+) {
+  require is_route(route, tree), 0 <= depth < route.size, id < tree.size()
+  decreases depth
+
+  claim tree.is_ancestor(id, route[depth].id)
+    == (tree.depth(id) <= depth and route[tree.depth(id)].id == id)
+
+  if depth > 0 { ancestors_are_the_route(route, tree, depth - 1, id) }
 }

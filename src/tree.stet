@@ -270,3 +270,12 @@ pub spec fn Tree.reaches(self, parent: Id?, pending: [N]) -> Bool {
 pub spec fn Tree.is_closed(self) -> Bool {
   @reaches(none, []) and every id in 0..@size() { @reaches(id, []) }
 }
+
+// Whether the first node is on the path to the second. That includes the second itself.
+pub spec fn Tree.is_ancestor(self, ancestor: Int, id: Int) -> Bool {
+  decreases id
+  claim if result { ancestor <= id }
+
+  id == ancestor
+    or (0 <= id < @size() and @parent(id) is some(parent) and @is_ancestor(ancestor, parent))
+}
