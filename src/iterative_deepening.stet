@@ -1,5 +1,5 @@
-import ./frame { Frame, enter, is_route }
-import ./tree { Tree, Visit }
+import ./frame { Frame, enter, is_on_route, is_route }
+import ./tree { Id, Tree, Visit }
 
 // A walk that goes depth first in rounds, each one edge deeper than the last, and yields the nodes
 // that are new. So it yields the nearest first. Each round asks again for the successors of the
@@ -17,10 +17,62 @@ pub type IterativeDeepening<N: Key + Copy + Owned> {
   route: List<Frame<N>>,
   // Whether this round has stopped at a node that a deeper one would expand.
   needs_another_round: Bool,
+  // The start or the successor that has been picked to be followed next.
+  target: N?,
 }
   claim is_route(@route, @tree)
   claim @last_rounds.size == @tree.size() and @starts_tried <= @starts.size
   claim every node: N { @tree.leads(none, node) == @starts.has(node) }
+  claim every id in 0..@tree.size() { @last_rounds[id] <= @round and @tree.depth(id) <= @round }
+  claim every depth, frame in @route {
+    @last_rounds[frame.id] == @round and (depth < @round or frame.pending is none)
+  }
+  claim if @target is some(node) {
+    @route.size <= @round
+      and not @tree.can_prune
+      and (not @tree.is_steady() or @tree.leads(@route.last()?.id, node))
+  }
+  claim if @target is not none and @route.last() is some(frame) { @tree.may_expand(frame.id) }
+
+  // The earlier rounds found all that's above this one's deepest level.
+  claim if @tree.is_steady() { @tree.is_complete_to(@round - 1) }
+
+  // This round has dropped nothing: each start that it has tried, and each edge of a node that it
+  // has entered, has been followed or is still waiting.
+  claim if @tree.is_steady() {
+    every start in @starts[..@starts_tried] {
+      is_followed(@tree, @last_rounds, @round, none, start)
+        or (@route.is_empty() and @target == start)
+    }
+  }
+  claim if @tree.is_steady() {
+    every depth, frame in @route {
+      if frame.pending is some(pending) {
+        @tree.has_asked(frame.id) and every node: N {
+          if @tree.leads(frame.id, node) {
+            pending.has(node)
+              or is_followed(@tree, @last_rounds, @round, frame.id, node)
+              or (depth == @route.size - 1 and @target == node)
+          }
+        }
+      }
+    }
+  }
+  claim if @tree.is_steady() {
+    every id in 0..@tree.size() {
+      if @last_rounds[id] == @round
+          and @tree.may_expand(id)
+          and not is_on_route(@route, @tree, id) {
+        if @tree.depth(id) == @round {
+          @needs_another_round
+        } else {
+          @tree.has_asked(id) and every node: N {
+            if @tree.leads(id, node) { is_followed(@tree, @last_rounds, @round, id, node) }
+          }
+        }
+      }
+    }
+  }
 
 // Begins a walk. The starts are at depth 0, and are yielded first. With a limit, the walk yields
 // only the nodes that are at most that many edges from a start.
@@ -33,6 +85,7 @@ pub fn IterativeDeepening.new(starts: [N], limit: Size? = none) -> IterativeDeep
     starts_tried: 0,
     route: [],
     needs_another_round: false,
+    target: none,
   }
 }
 
@@ -44,14 +97,24 @@ pub fn IterativeDeepening.next<N: Key + Copy + Owned, E>(
   successors: fn(N) -> List<N> fails E,
 ) -> Visit<N>? fails E {
   claim @tree.has_recorded(old @tree, if succeeds { result } else { none })
+  claim if (old @tree).agrees_with(successors) { @tree.agrees_with(successors) }
+  claim if succeeds and @tree.is_steady() {
+    if result is some(visit) { @tree.is_complete_to(visit.depth - 1) } else { @tree.is_complete() }
+  }
 
   @tree.resume()
   loop {
-    if @route.is_empty() and @starts_tried == @starts.size {
+    invariant @tree.has_recorded(old @tree, none) and not @tree.can_prune
+    invariant if (old @tree).agrees_with(successors) { @tree.agrees_with(successors) }
+
+    if @target is not none {
+      if @follow_target() is some(visit) { return visit }
+    } else if @route.size > 0 or @starts_tried < @starts.size {
+      @pick_target(successors)
+    } else {
+      proof if @tree.is_steady() { round_is_complete(self) }
       if not @needs_another_round { return none }
       @begin_round()
-    } else if @next_target(successors) is some(target) and @follow(target) is some(visit) {
-      return visit
     }
   }
 }
@@ -71,41 +134,49 @@ pub fn IterativeDeepening.prune(edit self) {
 pub fn IterativeDeepening.path_to(self, node: N) -> List<N>? { @tree.path_to(node) }
 
 fn IterativeDeepening.begin_round(edit self) {
+  proved require @route.is_empty() and @target is none
+  proved require if @tree.is_steady() { @tree.is_complete_to(@round) }
+
   @round += 1
   @starts_tried = 0
   @needs_another_round = false
 }
 
-// Returns the next start, or the next successor of the node at the end of the route. If that node
-// has no more in this round, it backs out of the node and returns none.
-fn IterativeDeepening.next_target<N: Key + Copy + Owned, E>(
+// Picks the next start, or the next successor of the node at the end of the route. If that node has
+// no more in this round, it backs out of the node instead.
+fn IterativeDeepening.pick_target<N: Key + Copy + Owned, E>(
   edit self,
   successors: fn(N) -> List<N> fails E,
-) -> N? fails E {
-  proved require not @tree.can_prune and (@route.size > 0 or @starts_tried < @starts.size)
+) fails E {
+  proved require @target is none and not @tree.can_prune
+  proved require @route.size > 0 or @starts_tried < @starts.size
+
+  claim @tree.has_recorded(old @tree, none) and not @tree.can_prune
+  claim if (old @tree).agrees_with(successors) { @tree.agrees_with(successors) }
 
   if @route.is_empty() {
+    @target = @starts[@starts_tried]
     @starts_tried += 1
-    return @starts[@starts_tried - 1]
+    return
   }
 
   depth = @route.size - 1
   edit frame = @route[depth]
   if depth < @round {
-    if frame.next_successor(edit @tree, successors) is some(target) { return target }
+    @target = frame.next_successor(edit @tree, successors)
   } else if @tree.may_expand(frame.id) {
     @needs_another_round = true
   }
 
-  _ = @route.pop()
-  none
+  if @target is none { _ = @route.pop() }
 }
 
 // Extends the route to the target if that's worth doing, and returns a Visit if it's new.
-fn IterativeDeepening.follow(edit self, take target: N) -> Visit<N>? {
-  proved require if @route.last() is some(frame) { @tree.may_expand(frame.id) }
-  proved require if @tree.is_steady() { @tree.leads(@route.last()?.id, target) }
+fn IterativeDeepening.follow_target(edit self) -> Visit<N>? {
+  claim if result is none { @tree.can_prune == old @tree.can_prune }
+  claim @tree.has_recorded(old @tree, result) and @tree.has_same_answers(old @tree)
 
+  target = try @target.take()
   parent = @route.last()?.id
   if @tree.find(target) is some(id) {
     // Entering a node only from its parent, and only once, keeps a round linear in the graph's size
@@ -120,4 +191,45 @@ fn IterativeDeepening.follow(edit self, take target: N) -> Visit<N>? {
 
   @last_rounds.push(@round)
   enter(edit @route, edit @tree, target)
+}
+
+// Whether a node is no more than a level below this parent, and has been entered in this round if
+// it's that parent's child.
+spec fn is_followed<N: Key + Copy + Owned>(
+  tree: Tree<N>,
+  last_rounds: [Size],
+  round: Size,
+  parent: Id?,
+  node: N,
+) -> Bool {
+  tree.find(node) is some(id)
+    and tree.depth(id) <= tree.depth_below(parent)
+    and (tree.parent(id) != parent or last_rounds.get(id) == round)
+}
+
+spec fn IterativeDeepening.has_ended_round(self) -> Bool {
+  @tree.is_steady() and @route.is_empty() and @starts_tried == @starts.size and @target is none
+}
+
+proof fn round_is_complete<N: Key + Copy + Owned>(walk: IterativeDeepening<N>) {
+  require walk.has_ended_round()
+
+  claim walk.tree.is_complete_to(walk.round)
+  claim walk.needs_another_round or walk.tree.is_complete()
+
+  prove every id in 0..walk.tree.size() { walk.last_rounds[id] == walk.round } by {
+    round_enters(walk, id)
+  }
+}
+
+proof fn round_enters<N: Key + Copy + Owned>(walk: IterativeDeepening<N>, id: Id) {
+  require walk.has_ended_round(), id < walk.tree.size()
+  decreases id
+
+  claim walk.last_rounds[id] == walk.round
+
+  prove walk.tree.leads(walk.tree.parent(id), walk.tree.node(id))
+  prove walk.tree.find(walk.tree.node(id)) == id
+
+  if walk.tree.parent(id) is some(parent) { round_enters(walk, parent) }
 }
