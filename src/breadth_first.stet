@@ -73,3 +73,6 @@ pub fn BreadthFirst.prune(edit self) {
 
 // Returns the nodes from a start to this one, including both, or none if it hasn't been yielded.
 pub fn BreadthFirst.path_to(self, node: N) -> List<N>? { @tree.path_to(node) }
+
+// All that the walk remembers, for proved.stet.
+internal spec fn BreadthFirst.memory(self) -> Tree<N> { @tree }

@@ -135,6 +135,9 @@ pub fn DepthFirst.prune(edit self) {
 // node hasn't been yielded.
 pub fn DepthFirst.path_to(self, node: N) -> List<N>? { @tree.path_to(node) }
 
+// All that the walk remembers, for proved.stet.
+internal spec fn DepthFirst.memory(self) -> Tree<N> { @tree }
+
 // Returns the cycle that one of this walk's back edges closes, from its target to its source, so
 // that each node leads to the next and the last to the first. It's none for any other kind of edge.
 pub fn DepthFirst.cycle_of(self, edge: Edge<N>) -> List<N>? {

@@ -133,6 +133,9 @@ pub fn IterativeDeepening.prune(edit self) {
 // Returns the nodes from a start to this one, including both, or none if it hasn't been yielded.
 pub fn IterativeDeepening.path_to(self, node: N) -> List<N>? { @tree.path_to(node) }
 
+// All that the walk remembers, for proved.stet.
+internal spec fn IterativeDeepening.memory(self) -> Tree<N> { @tree }
+
 fn IterativeDeepening.begin_round(edit self) {
   proved require @route.is_empty() and @target is none
   proved require if @tree.is_steady() { @tree.is_complete_to(@round) }

@@ -13,7 +13,7 @@ pub type Tree<N: Key + Copy + Owned> {
   // A Map keeps its entries in the order that they were added, so a node's Id is its position here,
   // and each node is stored only once.
   origins: Map<N, Origin>,
-  limit: Size?,
+  pub readonly limit: Size?,
   starts: ProofOnly<List<N>>,
   answers: ProofOnly<Answers<N>>,
   // Whether the walk is paused at the newest node, and so hasn't asked for its successors.
@@ -197,6 +197,10 @@ spec fn Answers.with_answer(self, node: N, nodes: List<N>) -> Answers<N> {
   } else {
     Answers { first: @first.with_entry(node, nodes), are_steady: @are_steady }
   }
+}
+
+pub spec fn Tree.is_pruned(self, id: Id) -> Bool {
+  id < @size() and @origins.value_at(id).is_pruned
 }
 
 pub spec fn Tree.is_steady(self) -> Bool { @answers.are_steady }

@@ -1,0 +1,244 @@
+// This file is only here for its proofs. It drives each kind of walk as a user would, and states
+// the package's promises in terms of the graph alone.
+import ./tree { Id, Tree }
+import ../walks { BreadthFirst, DepthFirst, IterativeDeepening, Visit }
+
+// Any finite graph, and all that a user chooses about a walk of it.
+pub data Search { graph: Map<Int, List<Int>>, starts: List<Int>, limit: Size?, pruned: Set<Int> }
+
+pub type Strategy = breadth_first | depth_first | iterative_deepening
+
+pub data Outcome { visits: List<Visit<Int>>, is_over: Bool, path: List<Int>? }
+
+// Whether the nodes lead from a start along the graph's edges, within the limit, and without going
+// through a pruned node.
+spec fn is_path(search: Search, path: [Int]) -> Bool {
+  path.size > 0
+    and search.starts.has(path[0])
+    and (search.limit is none or search.limit is some(limit) and path.size - 1 <= limit)
+    and every step in 1..path.size {
+      not search.pruned.has(path[step - 1]) and has_edge(search, path[step - 1], path[step])
+    }
+}
+
+spec fn has_edge(search: Search, source: Int, target: Int) -> Bool {
+  search.graph.get(source) is some(targets) and targets.has(target)
+}
+
+// Takes some steps of a walk, and then asks for the path to the goal. The rival is any other path
+// there, and only the claims use it.
+pub fn explore(
+  strategy: Strategy,
+  search: Search,
+  steps: Size,
+  goal: Int,
+  rival: [Int],
+) -> Outcome {
+  spec is_rival = is_path(search, rival) and rival.last() == goal
+
+  // No node is yielded twice.
+  claim every later in 0..result.visits.size {
+    every earlier in 0..later { result.visits[earlier].node != result.visits[later].node }
+  }
+
+  // Just the nodes that were yielded have paths, which are real, and as long as their depths.
+  claim (result.path is not none) == any visit in result.visits { visit.node == goal }
+  claim if result.path is some(path) {
+    is_path(search, path) and path.last() == goal and every visit in result.visits {
+      if visit.node == goal { visit.depth == path.size - 1 }
+    }
+  }
+
+  // Unless the walk is depth first, no path is shorter, even if the walk was stopped early.
+  claim if strategy != :depth_first and is_rival and result.path is some(path) {
+    path.size <= rival.size
+  }
+
+  // A walk that's over has missed nothing, unless it's depth first and has a limit.
+  claim if result.is_over and is_rival and (strategy != :depth_first or search.limit is none) {
+    result.path is not none
+  }
+
+  claim result.is_over or result.visits.size == steps
+
+  var walk = Walk.new(strategy, search), visits = List<Visit<Int>>(), is_over = false
+  while visits.size < steps and not is_over {
+    invariant walk.strategy() == strategy and is_about(walk.memory(), search)
+    invariant visits.size <= steps and visits.size == walk.memory().size()
+    invariant every id, visit in visits {
+      walk.memory().node(id) == visit.node and walk.memory().depth(id) == visit.depth
+    }
+
+    invariant if strategy != :depth_first and is_rival {
+      every visit in visits {
+        if visit.node == goal { visit.depth < rival.size }
+      }
+    }
+
+    invariant if is_over and is_rival and (strategy != :depth_first or search.limit is none) {
+      walk.memory().has(goal)
+    }
+
+    if walk.step(search) is some(visit) {
+      proof if strategy != :depth_first and is_rival and rival.size <= visit.depth {
+        short_paths_are_found(walk.memory(), search, rival, rival.size - 1)
+      }
+
+      visits.push(visit)
+    } else {
+      proof if strategy != :depth_first and is_rival {
+        short_paths_are_found(walk.memory(), search, rival, rival.size - 1)
+      }
+
+      proof if strategy == :depth_first and is_rival and search.limit is none {
+        all_paths_are_found(walk.memory(), search, rival, rival.size - 1)
+      }
+
+      is_over = true
+    }
+  }
+
+  proof if walk.memory().find(goal) is some(id) { lineage_is_a_path(walk.memory(), search, id) }
+  Outcome { visits, is_over, path: walk.path_to(goal) }
+}
+
+fn successors(search: Search, node: Int) -> List<Int> {
+  if search.graph.get(node) is some(targets) { targets } else { [] }
+}
+
+type Walk =
+  | breadth_first(BreadthFirst<Int>)
+  | depth_first(DepthFirst<Int>)
+  | iterative_deepening(IterativeDeepening<Int>)
+
+fn Walk.new(strategy: Strategy, search: Search) -> Walk {
+  claim result.strategy() == strategy and is_about(result.memory(), search)
+  claim result.memory().size() == 0
+
+  match strategy {
+    :breadth_first => :breadth_first(BreadthFirst.new(search.starts, search.limit))
+    :depth_first => :depth_first(DepthFirst.new(search.starts, search.limit))
+    :iterative_deepening =>
+      :iterative_deepening(IterativeDeepening.new(search.starts, search.limit))
+  }
+}
+
+// Yields the next node, and prunes it if the search says to.
+fn Walk.step(edit self, search: Search) -> Visit<Int>? {
+  proved require is_about(@memory(), search)
+
+  spec before = (old self).memory()
+
+  claim @strategy() == (old self).strategy() and is_about(@memory(), search)
+  claim every id in 0..before.size() {
+    id < @memory().size()
+      and @memory().node(id) == before.node(id)
+      and @memory().depth(id) == before.depth(id)
+  }
+
+  claim if result is some(visit) {
+    @memory().size() == before.size() + 1
+      and @memory().find(visit.node) == before.size()
+      and @memory().depth(before.size()) == visit.depth
+      and (@strategy() == :depth_first or @memory().is_complete_to(visit.depth - 1))
+  } else {
+    @memory().size() == before.size()
+      and if @strategy() == :depth_first { @memory().is_closed() } else { @memory().is_complete() }
+  }
+
+  match edit self {
+    :breadth_first(walk) => {
+      visit = try walk.next(node => successors(search, node))
+      if search.pruned.has(visit.node) { walk.prune() }
+      visit
+    }
+    :depth_first(walk) => {
+      visit = try walk.next(node => successors(search, node))
+      if search.pruned.has(visit.node) { walk.prune() }
+      visit
+    }
+    :iterative_deepening(walk) => {
+      visit = try walk.next(node => successors(search, node))
+      if search.pruned.has(visit.node) { walk.prune() }
+      visit
+    }
+  }
+}
+
+fn Walk.path_to(self, node: Int) -> List<Int>? {
+  match self {
+    :breadth_first(walk) => walk.path_to(node)
+    :depth_first(walk) => walk.path_to(node)
+    :iterative_deepening(walk) => walk.path_to(node)
+  }
+}
+
+spec fn Walk.strategy(self) -> Strategy {
+  match self {
+    :breadth_first(_) => :breadth_first
+    :depth_first(_) => :depth_first
+    :iterative_deepening(_) => :iterative_deepening
+  }
+}
+
+spec fn Walk.memory(self) -> Tree<Int> {
+  match self {
+    :breadth_first(walk) => walk.memory()
+    :depth_first(walk) => walk.memory()
+    :iterative_deepening(walk) => walk.memory()
+  }
+}
+
+// Whether all that the tree has been told came from this search.
+spec fn is_about(tree: Tree<Int>, search: Search) -> Bool {
+  tree.limit == search.limit
+    and tree.agrees_with(node => successors(search, node))
+    and (every node: Int { tree.leads(none, node) == search.starts.has(node) })
+    and every id in 0..tree.size() { tree.is_pruned(id) == search.pruned.has(tree.node(id)) }
+}
+
+proof fn leads_along_edges(tree: Tree<Int>, search: Search, id: Id, node: Int) {
+  require is_about(tree, search), id < tree.size(), tree.has_asked(id), tree.may_expand(id)
+
+  claim tree.leads(id, node) == has_edge(search, tree.node(id), node)
+}
+
+proof fn lineage_is_a_path(tree: Tree<Int>, search: Search, id: Id) {
+  require is_about(tree, search), id < tree.size()
+  decreases id
+
+  claim is_path(search, tree.lineage(id))
+
+  prove tree.leads(tree.parent(id), tree.node(id))
+
+  if tree.parent(id) is some(parent) {
+    lineage_is_a_path(tree, search, parent)
+    leads_along_edges(tree, search, parent, tree.node(id))
+  }
+}
+
+proof fn short_paths_are_found(tree: Tree<Int>, search: Search, path: [Int], step: Int) {
+  require is_about(tree, search), is_path(search, path), 0 <= step < path.size
+  require tree.is_complete_to(step)
+  decreases step
+
+  claim tree.has_within(path[step], step)
+
+  if step > 0 {
+    short_paths_are_found(tree, search, path, step - 1)
+    if tree.find(path[step - 1]) is some(id) { leads_along_edges(tree, search, id, path[step]) }
+  }
+}
+
+proof fn all_paths_are_found(tree: Tree<Int>, search: Search, path: [Int], step: Int) {
+  require is_about(tree, search), is_path(search, path), 0 <= step < path.size
+  require tree.is_closed(), search.limit is none
+  decreases step
+
+  claim tree.has(path[step])
+
+  if step > 0 {
+    all_paths_are_found(tree, search, path, step - 1)
+    if tree.find(path[step - 1]) is some(id) { leads_along_edges(tree, search, id, path[step]) }
+  }
+}
