@@ -9,6 +9,7 @@ pub type BreadthFirst<N: Key + Copy + Owned> {
   // Its successors that haven't been looked at yet, last first.
   pending: List<N>,
 }
+  claim @tree.is_sound()
   claim if @parent is some(id) {
     id < @tree.size()
       and (@pending.is_empty() or @tree.may_expand(id))

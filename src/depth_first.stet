@@ -24,7 +24,7 @@ pub type DepthFirst<N: Key + Copy + Owned> {
   // The target of the tree edge that has just been reported.
   discovered: N?,
 }
-  claim is_route(@route, @tree)
+  claim @tree.is_sound() and is_route(@route, @tree)
   claim if @discovered is some(node) {
     not @tree.has(node)
       and not @tree.can_prune
@@ -153,18 +153,18 @@ fn classify<N: Key + Copy + Owned>(
   source: Id,
   target: N,
 ) -> EdgeKind {
-  proved require is_route(route, tree) and is_nested(route, tree) and route.last()?.id == source
+  spec is_source = is_route(route, tree) and is_nested(route, tree) and route.last()?.id == source
 
-  claim result == kind_of(tree, source, target)
+  claim if is_source { result == kind_of(tree, source, target) }
 
   id = tree.find(target) else return :tree
-  proof ancestors_are_the_route(route, tree, route.size - 1, id)
-  proof if id >= source { later_nodes_descend(tree, source, id) }
+  proof if is_source { ancestors_are_the_route(route, tree, route.size - 1, id) }
+  proof if is_source and id >= source { later_nodes_descend(tree, source, id) }
   if route.get(tree.depth(id))?.id == id { :back } else if id > source { :forward } else { :cross }
 }
 
 fn DepthFirst.enter_next_start(edit self) -> Visit<N>? {
-  proved require @route.is_empty()
+  require @route.is_empty()
 
   claim @tree.has_recorded(old @tree, result) and @tree.has_same_answers(old @tree)
   claim if result is none { @starts.is_empty() and @route.is_empty() }

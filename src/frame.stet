@@ -16,8 +16,6 @@ pub fn Frame.next_successor<N: Key + Copy + Owned, E>(
   edit tree: Tree<N>,
   successors: fn(N) -> List<N> fails E,
 ) -> N? fails E {
-  proved require @id < tree.size()
-
   if @pending is none { @pending = tree.expand(@id, successors) }
   edit pending = try @pending
   pending.pop()
@@ -29,13 +27,6 @@ pub fn enter<N: Key + Copy + Owned>(
   edit tree: Tree<N>,
   take node: N,
 ) -> Visit<N> {
-  proved require not tree.has(node)
-  proved require if route.last() is some(frame) {
-    frame.id < tree.size() and tree.may_expand(frame.id)
-  }
-
-  proved require if tree.is_steady() { tree.leads(route.last()?.id, node) }
-
   parent = route.last()?.id
   route.push(Frame.new(tree.size()))
   tree.add(node, parent)

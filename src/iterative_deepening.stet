@@ -20,7 +20,7 @@ pub type IterativeDeepening<N: Key + Copy + Owned> {
   // The start or the successor that has been picked to be followed next.
   target: N?,
 }
-  claim is_route(@route, @tree)
+  claim @tree.is_sound() and is_route(@route, @tree)
   claim @last_rounds.size == @tree.size() and @starts_tried <= @starts.size
   claim every node: N { @tree.leads(none, node) == @starts.has(node) }
   claim every id in 0..@tree.size() { @last_rounds[id] <= @round and @tree.depth(id) <= @round }
@@ -137,9 +137,9 @@ pub fn IterativeDeepening.path_to(self, node: N) -> List<N>? { @tree.path_to(nod
 internal spec fn IterativeDeepening.memory(self) -> Tree<N> { @tree }
 
 fn IterativeDeepening.begin_round(edit self) {
-  proved require @route.is_empty() and @target is none
-  proved require if @tree.is_steady() { @tree.is_complete_to(@round) }
+  require @route.is_empty(), @starts_tried == @starts.size, @target is none
 
+  proof if @tree.is_steady() { round_is_complete(self) }
   @round += 1
   @starts_tried = 0
   @needs_another_round = false
@@ -151,8 +151,8 @@ fn IterativeDeepening.pick_target<N: Key + Copy + Owned, E>(
   edit self,
   successors: fn(N) -> List<N> fails E,
 ) fails E {
-  proved require @target is none and not @tree.can_prune
-  proved require @route.size > 0 or @starts_tried < @starts.size
+  require @target is none and not @tree.can_prune
+  require @route.size > 0 or @starts_tried < @starts.size
 
   claim @tree.has_recorded(old @tree, none) and not @tree.can_prune
   claim if (old @tree).agrees_with(successors) { @tree.agrees_with(successors) }

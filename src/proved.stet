@@ -191,7 +191,8 @@ spec fn Walk.memory(self) -> Tree<Int> {
 
 // Whether all that the tree has been told came from this search.
 spec fn is_about(tree: Tree<Int>, search: Search) -> Bool {
-  tree.limit == search.limit
+  tree.is_sound()
+    and tree.limit == search.limit
     and tree.agrees_with(node => successors(search, node))
     and (every node: Int { tree.leads(none, node) == search.starts.has(node) })
     and every id in 0..tree.size() { tree.is_pruned(id) == search.pruned.has(tree.node(id)) }

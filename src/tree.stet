@@ -21,35 +21,15 @@ pub type Tree<N: Key + Copy + Owned> {
 }
   claim if @can_prune { @origins.size > 0 }
 
-  // A node is one deeper than its parent, which came earlier, wasn't pruned and was within the
-  // limit.
+  // A node is one deeper than its parent, which came earlier.
   claim every id in 0..@origins.size {
     origin = @origins.value_at(id)
     if origin.parent is some(parent) {
-      parent < id
-        and origin.depth == @origins.value_at(parent).depth + 1
-        and is_open(@origins.value_at(parent), @limit)
+      parent < id and origin.depth == @origins.value_at(parent).depth + 1
     } else {
       origin.depth == 0
     }
   }
-
-  // Each node is a start, or was given as a successor of its parent.
-  claim if @answers.are_steady {
-    every id in 0..@origins.size {
-      node = @origins.key_at(id)
-      if @origins.value_at(id).parent is some(parent) {
-        @answers.first.get(@origins.key_at(parent)) is some(nodes) and nodes.has(node)
-      } else {
-        @starts.has(node)
-      }
-    }
-  }
-
-fn is_open(origin: Origin, limit: Size?) -> Bool {
-  if limit is some(deepest) and origin.depth >= deepest { return false }
-  not origin.is_pruned
-}
 
 pub fn Tree.new(starts: [N], limit: Size?) -> Tree<N> {
   claim result.size() == 0 and result.is_steady()
@@ -76,18 +56,17 @@ pub fn Tree.parent(self, id: Id) -> Id? { @origins.value_at(id).parent }
 
 pub fn Tree.depth(self, id: Id) -> Size { @origins.value_at(id).depth }
 
-// Records a node that's about to be yielded.
+// Records a node that's new, and about to be yielded.
 pub fn Tree.add(edit self, take node: N, parent: Id?) -> Visit<N> {
-  proved require not @has(node)
-  proved require if parent is some(id) { id < @size() and @may_expand(id) }
-  proved require if @is_steady() { @leads(parent, node) }
+  claim @has_same_answers(old self) and @can_prune
+  claim if not (old self).has(old node) {
+    result.node == old node and @has_added(old self, result) and @parent(@size() - 1) == parent
+  }
 
-  claim @has_same_answers(old self)
-  claim result.node == old node and @has_added(old self, result)
-  claim @parent(@size() - 1) == parent and @can_prune
+  claim if (old self).is_sound() and (old self).leads(parent, old node) { @is_sound() }
 
   depth = if parent is some(id) { @depth(id) + 1 } else { 0 }
-  @origins[node] = Origin { parent, depth }
+  _ = @origins.position_or_insert(node, Origin { parent, depth })
   @can_prune = true
   Visit { node, depth }
 }
@@ -98,11 +77,17 @@ pub fn Tree.resume(edit self) { @can_prune = false }
 pub fn Tree.prune_newest(edit self) {
   require @can_prune
 
+  claim if (old self).is_sound() { @is_sound() }
+
   @origins.value_at(@size() - 1).is_pruned = true
 }
 
 // Whether a walk may ask for this node's successors.
-pub fn Tree.may_expand(self, id: Id) -> Bool { is_open(@origins.value_at(id), @limit) }
+pub fn Tree.may_expand(self, id: Id) -> Bool {
+  origin = @origins.value_at(id)
+  if @limit is some(limit) and origin.depth >= limit { return false }
+  not origin.is_pruned
+}
 
 // Returns the successors that a walk should follow from this node, last first, so that `pop` hands
 // them out in the caller's order.
@@ -111,13 +96,12 @@ pub fn Tree.expand<N: Key + Copy + Owned, E>(
   id: Id,
   successors: fn(N) -> List<N> fails E,
 ) -> List<N> fails E {
-  proved require id < @size()
-
   claim if succeeds and @is_steady() {
     @has_asked(id) and every node: N { result.has(node) == @leads(id, node) }
   }
 
   claim if (old self).agrees_with(successors) { @agrees_with(successors) }
+  claim if (old self).is_sound() { @is_sound() }
 
   if not @may_expand(id) { return [] }
   var nodes = successors(@node(id))
@@ -148,6 +132,9 @@ pub fn Tree.path_to(self, node: N) -> List<N>? {
 }
 
 // The claims are written in terms of these definitions, which are never compiled.
+//
+// No code that ships should have a `proved require`, even a private helper, since each program that
+// imported the package would have to prove it again for its own types.
 
 // A node's ancestors, from its start down, and then the node itself.
 pub spec fn Tree.lineage(self, id: Int) -> [N] {
@@ -232,6 +219,12 @@ pub spec fn Tree.leads(self, parent: Id?, node: N) -> Bool {
     and @may_expand(id)
     and @answers.first.get(@node(id)) is some(nodes)
     and nodes.has(node)
+}
+
+// Whether each node is a start, or was given as a successor of its parent, which isn't pruned or at
+// the limit. That's only known while the answers are steady.
+pub spec fn Tree.is_sound(self) -> Bool {
+  not @is_steady() or every id in 0..@size() { @leads(@parent(id), @node(id)) }
 }
 
 // The depth of a parent's children.
