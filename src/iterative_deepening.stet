@@ -231,8 +231,5 @@ proof fn round_enters<N: Key + Copy + Owned>(walk: IterativeDeepening<N>, id: Id
 
   claim walk.last_rounds[id] == walk.round
 
-  prove walk.tree.leads(walk.tree.parent(id), walk.tree.node(id))
-  prove walk.tree.find(walk.tree.node(id)) == id
-
   if walk.tree.parent(id) is some(parent) { round_enters(walk, parent) }
 }

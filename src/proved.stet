@@ -210,12 +210,7 @@ proof fn lineage_is_a_path(tree: Tree<Int>, search: Search, id: Id) {
 
   claim is_path(search, tree.lineage(id))
 
-  prove tree.leads(tree.parent(id), tree.node(id))
-
-  if tree.parent(id) is some(parent) {
-    lineage_is_a_path(tree, search, parent)
-    leads_along_edges(tree, search, parent, tree.node(id))
-  }
+  if tree.parent(id) is some(parent) { lineage_is_a_path(tree, search, parent) }
 }
 
 proof fn short_paths_are_found(tree: Tree<Int>, search: Search, path: [Int], step: Int) {
