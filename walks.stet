@@ -1,7 +1,7 @@
 // Explores a graph one node at a time, without ever building it.
 //
-// A walk is plain data. Each call of its `next` is given a function that lists a node's successors,
-// and yields one node that the walk hasn't yielded before.
+// A walk is an ordinary value. Each call of its `next` is given a function that lists a node's
+// successors, and yields one node that the walk hasn't yielded before.
 //
 //     var walk = walks.BreadthFirst.new([1])
 //     while walk.next(n => [n + 1, n * 2]) is some(visit) {

@@ -15,10 +15,15 @@ pub type BreadthFirst<N: Key + Copy + Owned> {
       and (@pending.is_empty() or @tree.may_expand(id))
       and (id < @tree.size() - 1 or not @tree.can_prune)
   }
+
+  // The depths only rise, and none is more than a level below the node that's being expanded.
   claim every id in 0..@tree.size() {
     @tree.depth(id) <= @tree.depth_below(@parent)
       and every earlier in 0..id { @tree.depth(earlier) <= @tree.depth(id) }
   }
+
+  // Nothing has been made up or dropped: each start, and each edge of a node that has been
+  // expanded, has been followed or is still waiting.
   claim if @tree.is_steady() {
     every node in @pending { @tree.leads(@parent, node) }
   }
@@ -40,7 +45,6 @@ pub fn BreadthFirst.next<N: Key + Copy + Owned, E>(
   successors: fn(N) -> List<N> fails E,
 ) -> Visit<N>? fails E {
   claim @tree.has_recorded(old @tree, if succeeds { result } else { none })
-
   claim if (old @tree).agrees_with(successors) { @tree.agrees_with(successors) }
   claim if succeeds and @tree.is_steady() {
     if result is some(visit) { @tree.is_complete_to(visit.depth - 1) } else { @tree.is_complete() }

@@ -14,6 +14,7 @@ pub type Tree<N: Key + Copy + Owned> {
   // and each node is stored only once.
   origins: Map<N, Origin>,
   pub readonly limit: Size?,
+  // Only proofs see these two, and a build leaves them out.
   starts: ProofOnly<List<N>>,
   answers: ProofOnly<Answers<N>>,
   // Whether the walk is paused at the newest node, and so hasn't asked for its successors.
