@@ -149,3 +149,15 @@ test "each back edge has a real cycle, and no other edge has one" (graph: Graph,
     expect cycle.last() == edge.source and Set.of(cycle).size == cycle.size
   }
 }
+
+test "an endless graph is only asked about as far as it's walked" {
+  var walk = DepthFirst.new([1]), asked = List<Int>()
+  for node in [1, 2, 4] {
+    expect walk.next(n => {
+      asked.push(n)
+      [2 * n, 2 * n + 1]
+    })?.node == node
+  }
+
+  expect asked == [1, 2]
+}
