@@ -16,3 +16,15 @@
 6. A depth-first walk gives each edge its true kind, so it reports a back edge only if there's a
    cycle, and an unrestricted one always does if it can reach a cycle.
 7. No graph is so deep that it overflows my call stack.
+
+## Other rules
+- Starts and successors are followed in the order that they're listed. One that's repeated is yielded
+  once.
+- A depth-first walk explores from each start in turn. A start that it has already reached keeps the
+  depth and the path that it got then.
+- A depth-first walk reports a repeated edge each time, so the repeat of a tree edge is a forward one.
+- A node counts as yielded from its `:visit` event, so it has no path yet at its tree edge.
+- A node that's pruned or at the limit still gets its `:finish` event.
+- It's too late to prune once the walk has been advanced, even if that call failed.
+- Iterative deepening yields in the same order as breadth-first. If a node's successors change between
+  rounds, it still yields no node twice, but it may miss nodes, and its paths may not be shortest.
