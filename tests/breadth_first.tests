@@ -15,6 +15,21 @@ test "nodes come level by level, in the order that they were listed" {
   expect found == [(0, 0), (2, 1), (1, 1), (4, 2), (3, 2)]
 }
 
+test "starts come in the order that they were listed, and so do their successors" {
+  graph = Graph { edges: [(0, 3), (1, 4), (2, 5), (0, 5)] }
+  expect visits(graph, [2, 0, 2, 1]).map(visit => visit.node) == [2, 0, 1, 5, 3, 4]
+}
+
+test "its order and its paths are those of a search with a queue" (search: Search) {
+  var walk = BreadthFirst.new(search.starts(), search.depth_limit()), paths = List<List<Int>>()
+  while walk.next(node => search.graph.successors(node)) is some(visit) {
+    paths.push(try walk.path_to(visit.node))
+    if search.prunes(visit.node) { walk.prune() }
+  }
+
+  expect paths == search.queued_paths()
+}
+
 test "each reachable node is yielded once, nearest first" (graph: Graph, roots: List<Node>) {
   starts = roots.map(root => Int(root))
   found = visits(graph, starts)

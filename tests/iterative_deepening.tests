@@ -26,10 +26,25 @@ test "it yields the nodes within the limit once each, by shortest paths" (search
   expect asked == Set.of(expanded.map(visit => visit.node))
 }
 
-test "it yields in the same order as a breadth-first walk" (graph: Graph, start: Node) {
-  var walk = IterativeDeepening<Int>.new([start]), twin = BreadthFirst<Int>.new([start])
+test "starts come in the order that they were listed, and so do their successors" {
+  graph = Graph { edges: [(0, 3), (1, 4), (2, 5), (0, 5)] }
+  var walk = IterativeDeepening.new([2, 0, 2, 1]), found = List<Int>()
+  while walk.next(node => graph.successors(node)) is some(visit) { found.push(visit.node) }
+  expect found == [2, 0, 1, 5, 3, 4]
+}
+
+test "it yields in the same order as a breadth-first walk, by the same paths" (search: Search) {
+  var walk = IterativeDeepening.new(search.starts(), search.depth_limit())
+  var twin = BreadthFirst.new(search.starts(), search.depth_limit())
   for _ in 0..10 {
-    expect walk.next(node => graph.successors(node)) == twin.next(node => graph.successors(node))
+    yielded = walk.next(node => search.graph.successors(node))
+    expect yielded == twin.next(node => search.graph.successors(node))
+    visit = yielded else continue
+    expect walk.path_to(visit.node) == twin.path_to(visit.node)
+    if search.prunes(visit.node) {
+      walk.prune()
+      twin.prune()
+    }
   }
 }
 

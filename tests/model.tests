@@ -63,3 +63,19 @@ pub fn Search.distances(self) -> Map<Int, Int> {
   open = Graph { edges: @graph.edges.filter(((source, _)) => not @prunes(source)) }
   open.distances(@starts()).filter((_, distance) => distance <= (@limit else distance))
 }
+
+// What the textbook's search with a queue does: the path to each node, in the order that it finds
+// them.
+pub fn Search.queued_paths(self) -> List<List<Int>> {
+  var queue = Deque<List<Int>>(), found = List<List<Int>>()
+  for start in @starts() { queue.push_back([start]) }
+  while queue.pop_front() is some(path) {
+    node = path[path.size - 1]
+    if found.any(earlier => earlier.last() == node) { continue }
+    found.push(path)
+    if not @expands(node, path.size - 1) { continue }
+    for target in @graph.successors(node) { queue.push_back(path + [target]) }
+  }
+
+  found
+}
