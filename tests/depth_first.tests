@@ -134,6 +134,54 @@ test "next yields the target of a tree edge that next_event has just reported" {
   expect walk.next(n => [n + 1]) == Visit { node: 1, depth: 1 }
 }
 
+// One call of `next` or `next_event`, and whether the successor function fails if that call asks
+// it.
+data Call { wants_events: Bool, is_unavailable: Bool }
+
+fn Call.make(self, edit walk: DepthFirst<Int>, graph: Graph, edit asked: List<Int>) -> Event<Int>? {
+  if @wants_events {
+    return walk.next_event(node => @answer(graph, node, edit asked))
+  }
+
+  :visit(try walk.next(node => @answer(graph, node, edit asked)))
+}
+
+fn Call.answer(self, graph: Graph, node: Int, edit asked: List<Int>) -> List<Int> {
+  asked.push(node)
+  if @is_unavailable { fail Unavailable {} }
+  graph.successors(node)
+}
+
+test "any mix of next, next_event and failures keeps its place" (search: Search, mix: List<Call>) {
+  var walk = DepthFirst.new(search.starts(), search.depth_limit())
+  events = Recursion.of(search).events
+
+  // How many of the events are past, and the node that the next call has to ask about.
+  var past = 0, due = List<Int>()
+
+  // The mix is repeated, with a plain call each time, so that it goes on beyond the walk's end.
+  for _ in 0..=events.size {
+    for call in mix + [Call { wants_events: true, is_unavailable: false }] {
+      var asked = List<Int>()
+      if call.is_unavailable and not due.is_empty() {
+        expect call.make(edit walk, search.graph, edit asked) fails Unavailable {}
+        expect asked == due and not walk.can_prune()
+        continue
+      }
+
+      event = call.make(edit walk, search.graph, edit asked)
+      while not call.wants_events and events.get(past) is some(:edge(_) | :finish(_)) { past += 1 }
+      expect event == events.get(past) and asked == due
+      expect walk.can_prune() == (event is some(:visit(_)))
+      past += 1
+      due.clear()
+      some(:visit(visit)) = event else continue
+      if search.prunes(visit.node) { walk.prune() }
+      if search.expands(visit.node, visit.depth) { due.push(visit.node) }
+    }
+  }
+}
+
 test "there's a back edge exactly if a cycle can be reached" (graph: Graph, start: Node) {
   has_cycle = graph.distances([start]).any((node, _) => graph.is_on_cycle(node))
   expect edges(graph, start).any(edge => edge.kind is :back) == has_cycle
