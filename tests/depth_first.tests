@@ -198,6 +198,32 @@ test "each back edge has a real cycle, and no other edge has one" (graph: Graph,
   }
 }
 
+test "an edge that's kept has the same cycle however far the walk moves on" (search: Search) {
+  var walk = DepthFirst.new(search.starts(), search.depth_limit()), kept = List<Edge<Int>>()
+  routes = Recursion.of(search).routes
+  while walk.next_event(node => search.graph.successors(node)) is some(event) {
+    if event is :edge(edge) { kept.push(edge) }
+    if event is :visit(visit) and search.prunes(visit.node) { walk.prune() }
+    for edge in kept {
+      if edge.kind is :back {
+        expect walk.cycle_of(edge) == routes[edge.source][routes[edge.target].size - 1..]
+      } else {
+        expect walk.cycle_of(edge) is none
+      }
+    }
+  }
+}
+
+test "cycles can be listed after the walk is over" {
+  graph = Graph { edges: [(0, 1), (1, 2), (2, 3), (3, 1), (0, 4), (4, 4), (4, 2), (4, 5), (5, 0)] }
+  var walk = DepthFirst.new([0]), kept = List<Edge<Int>>()
+  while walk.next_event(node => graph.successors(node)) is some(event) {
+    if event is :edge(edge) { kept.push(edge) }
+  }
+
+  expect kept.filter_map(edge => walk.cycle_of(edge)) == [[1, 2, 3], [4], [0, 4, 5]]
+}
+
 test "an endless graph is only asked about as far as it's walked" {
   var walk = DepthFirst.new([1]), asked = List<Int>()
   for node in [1, 2, 4] {
