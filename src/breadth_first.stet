@@ -44,6 +44,7 @@ pub fn BreadthFirst.next<N: Key + Copy + Owned, E>(
   edit self,
   successors: fn(N) -> List<N> fails E,
 ) -> Visit<N>? fails E {
+  claim terminates
   claim @tree.has_recorded(old @tree, if succeeds { result } else { none })
   claim if (old @tree).agrees_with(successors) { @tree.agrees_with(successors) }
   claim if succeeds and @tree.is_steady() {
@@ -52,13 +53,14 @@ pub fn BreadthFirst.next<N: Key + Copy + Owned, E>(
 
   @tree.resume()
   loop {
+    decreases (@tree.size() - (@parent else -1), @pending.size)
     invariant if (old @tree).agrees_with(successors) { @tree.agrees_with(successors) }
 
     if @pending.pop() is some(node) {
       if not @tree.has(node) { return @tree.add(node, @parent) }
     } else {
       id = if @parent is some(last) { last + 1 } else { 0 }
-      if id == @tree.size() { return none }
+      if id >= @tree.size() { return none }
       @pending = @tree.expand(id, successors)
       @parent = id
     }

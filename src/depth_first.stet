@@ -1,4 +1,4 @@
-import ./frame { Frame, enter, is_on_route, is_route }
+import ./frame { Frame, enter, is_on_route, is_route, work_left }
 import ./tree { Id, Tree, Visit }
 
 // Where an edge's target stood when the walk followed that edge.
@@ -70,11 +70,13 @@ pub fn DepthFirst.next<N: Key + Copy + Owned, E>(
   edit self,
   successors: fn(N) -> List<N> fails E,
 ) -> Visit<N>? fails E {
+  claim terminates
   claim @tree.has_recorded(old @tree, if succeeds { result } else { none })
   claim if (old @tree).agrees_with(successors) { @tree.agrees_with(successors) }
   claim if succeeds and result is none and @tree.is_steady() { @tree.is_closed() }
 
   while @next_event(successors) is some(event) {
+    decreases (@route.size, work_left(@route))
     invariant @tree.has_recorded(old @tree, none)
     invariant if (old @tree).agrees_with(successors) { @tree.agrees_with(successors) }
 
@@ -98,6 +100,12 @@ pub fn DepthFirst.next_event<N: Key + Copy + Owned, E>(
 
   claim if (old @tree).agrees_with(successors) { @tree.agrees_with(successors) }
   claim if succeeds and result is none and @tree.is_steady() { @tree.is_closed() }
+
+  // A step that yields no node makes progress, so `next` can't go on forever.
+  claim if succeeds and result is some(:finish(_)) { @route.size < old @route.size }
+  claim if succeeds and result is some(:edge(_)) {
+    @route.size == old @route.size and work_left(@route) < work_left(old @route)
+  }
 
   // An edge is one that the successor function gave, and has its true kind.
   claim if succeeds and result is some(:edge(edge)) {

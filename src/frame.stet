@@ -16,6 +16,8 @@ pub fn Frame.next_successor<N: Key + Copy + Owned, E>(
   edit tree: Tree<N>,
   successors: fn(N) -> List<N> fails E,
 ) -> N? fails E {
+  claim if succeeds and result is not none { @work_left() < (old self).work_left() }
+
   if @pending is none { @pending = tree.expand(@id, successors) }
   edit pending = try @pending
   pending.pop()
@@ -30,6 +32,17 @@ pub fn enter<N: Key + Copy + Owned>(
   parent = route.last()?.id
   route.push(Frame.new(tree.size()))
   tree.add(node, parent)
+}
+
+// A number that falls each time that the end of the route hands out a successor. Only the proofs
+// that a step ends use it. If it were a `spec fn`, an importer's check couldn't follow them.
+pub fn work_left<N: Key + Copy + Owned>(route: [Frame<N>]) -> Int {
+  if route.size > 0 { route[route.size - 1].work_left() } else { 0 }
+}
+
+// Until a node has been asked about, it counts as having more successors than a list can hold.
+fn Frame.work_left(self) -> Int {
+  if @pending is some(pending) { pending.size } else { 1 << 60 }
 }
 
 // Whether the frames lead down the tree from a start, and hold no successors of a node that's

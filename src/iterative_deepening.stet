@@ -1,4 +1,4 @@
-import ./frame { Frame, enter, is_on_route, is_route }
+import ./frame { Frame, enter, is_on_route, is_route, work_left }
 import ./tree { Id, Tree, Visit }
 
 // A walk that goes depth first in rounds, each one edge deeper than the last, and yields the nodes
@@ -24,6 +24,7 @@ pub type IterativeDeepening<N: Key + Copy + Owned> {
   claim @last_rounds.size == @tree.size() and @starts_tried <= @starts.size
   claim every node: N { @tree.leads(none, node) == @starts.has(node) }
   claim every id in 0..@tree.size() { @last_rounds[id] <= @round and @tree.depth(id) <= @round }
+  claim if @needs_another_round { @round < @tree.size() }
   claim every depth, frame in @route {
     @last_rounds[frame.id] == @round and (depth < @round or frame.pending is none)
   }
@@ -96,6 +97,7 @@ pub fn IterativeDeepening.next<N: Key + Copy + Owned, E>(
   edit self,
   successors: fn(N) -> List<N> fails E,
 ) -> Visit<N>? fails E {
+  claim terminates
   claim @tree.has_recorded(old @tree, if succeeds { result } else { none })
   claim if (old @tree).agrees_with(successors) { @tree.agrees_with(successors) }
   claim if succeeds and @tree.is_steady() {
@@ -104,7 +106,19 @@ pub fn IterativeDeepening.next<N: Key + Copy + Owned, E>(
 
   @tree.resume()
   loop {
-    invariant @tree.has_recorded(old @tree, none) and not @tree.can_prune
+    // This holds even if the successors keep changing. A round can't be deeper than the tree, and
+    // enters each node at most once.
+    decreases (
+      @tree.size() - @round,
+      @unentered(),
+      @starts.size - @starts_tried,
+      @route.size,
+      work_left(@route),
+      if @target is none { 0 } else { 1 },
+    )
+
+    invariant not @tree.can_prune
+    invariant @tree.has_recorded(old @tree, none)
     invariant if (old @tree).agrees_with(successors) { @tree.agrees_with(successors) }
 
     if @target is not none {
@@ -137,7 +151,7 @@ pub fn IterativeDeepening.path_to(self, node: N) -> List<N>? { @tree.path_to(nod
 internal spec fn IterativeDeepening.memory(self) -> Tree<N> { @tree }
 
 fn IterativeDeepening.begin_round(edit self) {
-  require @route.is_empty(), @starts_tried == @starts.size, @target is none
+  require @route.is_empty(), @starts_tried >= @starts.size, @target is none
 
   proof if @tree.is_steady() { round_is_complete(self) }
   @round += 1
@@ -154,8 +168,18 @@ fn IterativeDeepening.pick_target<N: Key + Copy + Owned, E>(
   require @target is none and not @tree.can_prune
   require @route.size > 0 or @starts_tried < @starts.size
 
-  claim @tree.has_recorded(old @tree, none) and not @tree.can_prune
+  claim not @tree.can_prune
+  claim @tree.has_recorded(old @tree, none)
   claim if (old @tree).agrees_with(successors) { @tree.agrees_with(successors) }
+
+  // It makes progress, so `next` can't go on forever.
+  claim @round == old @round and @last_rounds == old @last_rounds and @starts == old @starts
+  claim if succeeds and (old @route).is_empty() { @starts_tried > old @starts_tried }
+  claim if succeeds and not (old @route).is_empty() {
+    @starts_tried == old @starts_tried
+      and (@route.size < old @route.size
+        or (@route.size == old @route.size and work_left(@route) < work_left(old @route)))
+  }
 
   if @route.is_empty() {
     @target = @starts[@starts_tried]
@@ -178,6 +202,14 @@ fn IterativeDeepening.pick_target<N: Key + Copy + Owned, E>(
 fn IterativeDeepening.follow_target(edit self) -> Visit<N>? {
   claim if result is none { @tree.can_prune == old @tree.can_prune }
   claim @tree.has_recorded(old @tree, result) and @tree.has_same_answers(old @tree)
+
+  // If it yields nothing, it has entered a node again or just dropped the target.
+  claim @target is none and @round == old @round
+  claim @starts == old @starts and @starts_tried == old @starts_tried
+  claim if result is none {
+    @unentered() < (old self).unentered()
+      or (@unentered() == (old self).unentered() and identical(@route, old @route))
+  }
 
   target = try @target.take()
   parent = @route.last()?.id
@@ -209,6 +241,9 @@ spec fn is_followed<N: Key + Copy + Owned>(
     and tree.depth(id) <= tree.depth_below(parent)
     and (tree.parent(id) != parent or last_rounds.get(id) == round)
 }
+
+// How many of the nodes this round has yet to enter.
+spec fn IterativeDeepening.unentered(self) -> Int { @last_rounds.count(last => last < @round) }
 
 spec fn IterativeDeepening.has_ended_round(self) -> Bool {
   @tree.is_steady() and @route.is_empty() and @starts_tried == @starts.size and @target is none

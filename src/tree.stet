@@ -19,8 +19,8 @@ pub type Tree<N: Key + Copy + Owned> {
   answers: ProofOnly<Answers<N>>,
   // Whether the walk is paused at the newest node, and so hasn't asked for its successors.
   pub readonly can_prune: Bool,
-}
-  claim if @can_prune { @origins.size > 0 }
+} where not can_prune or origins.size > 0
+  claim every id in 0..@origins.size { @origins.value_at(id).depth <= id }
 
   // A node is one deeper than its parent, which came earlier.
   claim every id in 0..@origins.size {
@@ -73,7 +73,11 @@ pub fn Tree.add(edit self, take node: N, parent: Id?) -> Visit<N> {
 }
 
 // A walk calls this as it moves on, after which it's too late to prune the newest node.
-pub fn Tree.resume(edit self) { @can_prune = false }
+pub fn Tree.resume(edit self) {
+  claim not @can_prune
+
+  @can_prune = false
+}
 
 pub fn Tree.prune_newest(edit self) {
   require @can_prune
@@ -119,11 +123,12 @@ pub fn Tree.path_to(self, node: N) -> List<N>? {
 
   var path: List<N> = [node], id = try @find(node)
   spec last = id
-  while @parent(id) is some(parent) {
-    invariant id < @size() and path.size > 0 and path[path.size - 1] == @node(id)
+  for depth in reverse 0..@depth(id) {
+    invariant id < @size() and @depth(id) == depth
+    invariant path.size > 0 and path[path.size - 1] == @node(id)
     invariant @lineage(last) == @lineage(id) + path[..path.size - 1].reversed()
-    decreases id
 
+    parent = @parent(id) else break
     path.push(@node(parent))
     id = parent
   }
