@@ -45,6 +45,7 @@ pub fn BreadthFirst.next<N: Key + Copy + Owned, E>(
   successors: fn(N) -> List<N> fails E,
 ) -> Visit<N>? fails E {
   claim terminates
+  claim @can_prune() == (succeeds and result is not none)
   claim @tree.has_recorded(old @tree, if succeeds { result } else { none })
   claim if (old @tree).agrees_with(successors) { @tree.agrees_with(successors) }
   claim if succeeds and @tree.is_steady() {

@@ -71,6 +71,7 @@ pub fn DepthFirst.next<N: Key + Copy + Owned, E>(
   successors: fn(N) -> List<N> fails E,
 ) -> Visit<N>? fails E {
   claim terminates
+  claim @can_prune() == (succeeds and result is not none)
   claim @tree.has_recorded(old @tree, if succeeds { result } else { none })
   claim if (old @tree).agrees_with(successors) { @tree.agrees_with(successors) }
   claim if succeeds and result is none and @tree.is_steady() { @tree.is_closed() }
@@ -92,6 +93,7 @@ pub fn DepthFirst.next_event<N: Key + Copy + Owned, E>(
   edit self,
   successors: fn(N) -> List<N> fails E,
 ) -> Event<N>? fails E {
+  claim @can_prune() == (succeeds and result is some(:visit(_)))
   claim if succeeds and result is some(:visit(visit)) {
     @tree.has_recorded(old @tree, visit)
   } else {
@@ -176,6 +178,7 @@ fn DepthFirst.enter_next_start(edit self) -> Visit<N>? {
 
   claim @tree.has_recorded(old @tree, result) and @tree.has_same_answers(old @tree)
   claim if result is none { @starts.is_empty() and @route.is_empty() }
+  claim @tree.can_prune == (result is not none or old @tree.can_prune)
 
   while @starts.pop() is some(start) {
     if not @tree.has(start) { return enter(edit @route, edit @tree, start) }

@@ -98,6 +98,7 @@ pub fn IterativeDeepening.next<N: Key + Copy + Owned, E>(
   successors: fn(N) -> List<N> fails E,
 ) -> Visit<N>? fails E {
   claim terminates
+  claim @can_prune() == (succeeds and result is not none)
   claim @tree.has_recorded(old @tree, if succeeds { result } else { none })
   claim if (old @tree).agrees_with(successors) { @tree.agrees_with(successors) }
   claim if succeeds and @tree.is_steady() {
@@ -151,7 +152,7 @@ pub fn IterativeDeepening.path_to(self, node: N) -> List<N>? { @tree.path_to(nod
 internal spec fn IterativeDeepening.memory(self) -> Tree<N> { @tree }
 
 fn IterativeDeepening.begin_round(edit self) {
-  require @route.is_empty(), @starts_tried >= @starts.size, @target is none
+  require @route.is_empty(), @starts_tried >= @starts.size, @target is none, @needs_another_round
 
   proof if @tree.is_steady() { round_is_complete(self) }
   @round += 1
@@ -200,7 +201,9 @@ fn IterativeDeepening.pick_target<N: Key + Copy + Owned, E>(
 
 // Extends the route to the target if that's worth doing, and returns a Visit if it's new.
 fn IterativeDeepening.follow_target(edit self) -> Visit<N>? {
+  claim never panics
   claim if result is none { @tree.can_prune == old @tree.can_prune }
+  claim if result is not none { @tree.can_prune }
   claim @tree.has_recorded(old @tree, result) and @tree.has_same_answers(old @tree)
 
   // If it yields nothing, it has entered a node again or just dropped the target.

@@ -1,7 +1,7 @@
 // This file is only here for its proofs. It drives each kind of walk as a user would, and states
 // the package's promises in terms of the graph alone.
 import ./tree { Id, Tree }
-import ../walks { BreadthFirst, DepthFirst, IterativeDeepening, Visit }
+import ../walks { BreadthFirst, DepthFirst, Edge, IterativeDeepening, Visit }
 
 // Any finite graph, and all that a user chooses about a walk of it.
 pub data Search { graph: Map<Int, List<Int>>, starts: List<Int>, limit: Size?, pruned: Set<Int> }
@@ -23,6 +23,11 @@ spec fn is_path(search: Search, path: [Int]) -> Bool {
 
 spec fn has_edge(search: Search, source: Int, target: Int) -> Bool {
   search.graph.get(source) is some(targets) and targets.has(target)
+}
+
+// Each start, and the target of each edge. A node may be listed more than once.
+spec fn nodes(search: Search) -> [Int] {
+  search.starts + search.graph.values().flat_map(targets => targets)
 }
 
 // Takes some steps of a walk, and then asks for the path to the goal. The rival is any other path
@@ -59,10 +64,15 @@ pub fn explore(
     result.path is not none
   }
 
+  // The walk comes to an end, given one step more than the graph has nodes.
+  claim never panics
+  claim terminates
   claim result.is_over or result.visits.size == steps
+  claim if steps > nodes(search).size { result.is_over }
 
   var walk = Walk.new(strategy, search), visits = List<Visit<Int>>(), is_over = false
   while visits.size < steps and not is_over {
+    decreases (steps - visits.size, if is_over { 0 } else { 1 })
     invariant walk.strategy() == strategy and is_about(walk.memory(), search)
     invariant visits.size <= steps and visits.size == walk.memory().size()
     invariant every id, visit in visits {
@@ -99,14 +109,52 @@ pub fn explore(
   }
 
   proof if walk.memory().find(goal) is some(id) { lineage_is_a_path(walk.memory(), search, id) }
+  proof tree_is_no_larger(walk.memory(), search)
   Outcome { visits, is_over, path: walk.path_to(goal) }
+}
+
+pub type Call = next | next_event | prune | path_to(Int) | cycle_of(Edge<Int>)
+
+pub data Unavailable {}
+
+// Makes any call on a walk that's in any state. The graph needn't be the one that earlier calls
+// had, and asking about a node that isn't in it fails.
+pub fn make_call(edit walk: Walk, call: Call, graph: Map<Int, List<Int>>) {
+  claim never panics
+  claim terminates
+
+  match edit walk {
+    :breadth_first(inner) => match call {
+      :next => _ = inner.next(node => look_up(graph, node))
+      :prune => if inner.can_prune() { inner.prune() }
+      :path_to(node) => _ = inner.path_to(node)
+      :next_event | :cycle_of(_) => {}
+    }
+    :depth_first(inner) => match call {
+      :next => _ = inner.next(node => look_up(graph, node))
+      :next_event => _ = inner.next_event(node => look_up(graph, node))
+      :prune => if inner.can_prune() { inner.prune() }
+      :path_to(node) => _ = inner.path_to(node)
+      :cycle_of(edge) => _ = inner.cycle_of(edge)
+    }
+    :iterative_deepening(inner) => match call {
+      :next => _ = inner.next(node => look_up(graph, node))
+      :prune => if inner.can_prune() { inner.prune() }
+      :path_to(node) => _ = inner.path_to(node)
+      :next_event | :cycle_of(_) => {}
+    }
+  }
+}
+
+fn look_up(graph: Map<Int, List<Int>>, node: Int) -> List<Int> {
+  graph.get(node) else fail Unavailable {}
 }
 
 fn successors(search: Search, node: Int) -> List<Int> {
   if search.graph.get(node) is some(targets) { targets } else { [] }
 }
 
-type Walk =
+pub type Walk =
   | breadth_first(BreadthFirst<Int>)
   | depth_first(DepthFirst<Int>)
   | iterative_deepening(IterativeDeepening<Int>)
@@ -129,6 +177,7 @@ fn Walk.step(edit self, search: Search) -> Visit<Int>? {
 
   spec before = (old self).memory()
 
+  claim never panics
   claim @strategy() == (old self).strategy() and is_about(@memory(), search)
   claim every id in 0..before.size() {
     id < @memory().size()
@@ -211,6 +260,26 @@ proof fn lineage_is_a_path(tree: Tree<Int>, search: Search, id: Id) {
   claim is_path(search, tree.lineage(id))
 
   if tree.parent(id) is some(parent) { lineage_is_a_path(tree, search, parent) }
+}
+
+proof fn tree_is_no_larger(tree: Tree<Int>, search: Search) {
+  require is_about(tree, search)
+
+  claim tree.size() <= nodes(search).size
+
+  prove every id in 0..tree.size() { nodes(search).has(tree.node(id)) } by {
+    node_is_listed(tree, search, id)
+  }
+
+  pigeonhole(tree.nodes(), node => node, nodes(search))
+}
+
+proof fn node_is_listed(tree: Tree<Int>, search: Search, id: Id) {
+  require is_about(tree, search), id < tree.size()
+
+  claim nodes(search).has(tree.node(id))
+
+  if tree.parent(id) is some(parent) { leads_along_edges(tree, search, parent, tree.node(id)) }
 }
 
 proof fn short_paths_are_found(tree: Tree<Int>, search: Search, path: [Int], step: Int) {

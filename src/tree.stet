@@ -153,6 +153,9 @@ pub spec fn Tree.lineage(self, id: Int) -> [N] {
   if @parent(id) is some(parent) { @lineage(parent) + [@node(id)] } else { [@node(id)] }
 }
 
+// The nodes, in the order that they were yielded.
+pub spec fn Tree.nodes(self) -> [N] { @origins.keys() }
+
 // Whether all that the earlier tree recorded is still here, unchanged.
 pub spec fn Tree.keeps(self, earlier: Tree<N>) -> Bool {
   @limit == earlier.limit
