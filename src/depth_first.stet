@@ -1,5 +1,5 @@
 import ./frame { Frame, enter, is_on_route, is_route, work_left }
-import ./tree { Id, Tree, Visit }
+import ./tree { Id, Tree, Visit, lineage_lists_ancestors }
 
 // Where an edge's target stood when the walk followed that edge.
 pub type EdgeKind =
@@ -151,8 +151,21 @@ internal spec fn DepthFirst.memory(self) -> Tree<N> { @tree }
 // Returns the cycle that one of this walk's back edges closes, from its target to its source, so
 // that each node leads to the next and the last to the first. It's none for any other kind of edge.
 pub fn DepthFirst.cycle_of(self, edge: Edge<N>) -> List<N>? {
+  claim if edge.kind is not :back { result is none }
+  claim if edge.kind is :back
+      and @tree.find(edge.source) is some(source)
+      and @tree.find(edge.target) is some(target)
+      and @tree.is_ancestor(target, source) {
+    result is some(cycle) and cycle == @tree.lineage(source)[@tree.depth(target)..]
+  }
+
   if edge.kind is not :back { return none }
   var path = try @path_to(edge.source)
+  proof if @tree.find(edge.source) is some(source) and @tree.find(edge.target) is some(target) {
+    lineage_lists_ancestors(@tree, target, source)
+    prove if @tree.is_ancestor(target, source) { path[@tree.depth(target)] == edge.target }
+  }
+
   path.split_off(try path.find(edge.target))
 }
 

@@ -1,7 +1,9 @@
 // This file is only here for its proofs. It drives each kind of walk as a user would, and states
 // the package's promises in terms of the graph alone.
-import ./tree { Id, Tree }
-import ../walks { BreadthFirst, DepthFirst, Edge, IterativeDeepening, Visit }
+part survey
+
+import ./tree { Id, Tree, lineage_lists_ancestors }
+import ../walks { BreadthFirst, DepthFirst, Edge, Event, IterativeDeepening, Visit }
 
 // Any finite graph, and all that a user chooses about a walk of it.
 pub data Search { graph: Map<Int, List<Int>>, starts: List<Int>, limit: Size?, pruned: Set<Int> }

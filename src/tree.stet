@@ -285,3 +285,16 @@ pub spec fn Tree.is_ancestor(self, ancestor: Int, id: Int) -> Bool {
   id == ancestor
     or (0 <= id < @size() and @parent(id) is some(parent) and @is_ancestor(ancestor, parent))
 }
+
+// A lineage has each ancestor just once, at that one's depth, and no other node.
+pub proof fn lineage_lists_ancestors<N: Key + Copy + Owned>(tree: Tree<N>, other: Id, id: Id) {
+  require other < tree.size(), id < tree.size()
+  decreases id
+
+  claim if tree.is_ancestor(other, id) { tree.depth(other) <= tree.depth(id) }
+  claim every depth, node in tree.lineage(id) {
+    (node == tree.node(other)) == (tree.is_ancestor(other, id) and depth == tree.depth(other))
+  }
+
+  if tree.parent(id) is some(parent) { lineage_lists_ancestors(tree, other, parent) }
+}

@@ -1,0 +1,139 @@
+// What a build tool relies on: a depth-first walk's edges, and the cycles that they close.
+part of proved
+
+pub data Kept { edge: Edge<Int>, cycle: List<Int>? }
+
+// Takes some events of a walk, and only then asks for the cycle of an edge that it reported.
+pub fn cycle_after(search: Search, steps: Size, position: Size) -> Kept? {
+  // The edge is in the graph, and has a cycle exactly if it's a back edge.
+  claim if result is some(kept) {
+    has_edge(search, kept.edge.source, kept.edge.target)
+      and (kept.cycle is not none) == (kept.edge.kind is :back)
+  }
+
+  // The cycle is real, and is the one that the edge closes.
+  claim if result is some(kept) and kept.cycle is some(cycle) {
+    is_cycle(search, cycle) and cycle[0] == kept.edge.target and cycle.last() == kept.edge.source
+  }
+
+  var survey = Survey.new(search)
+  for _ in 0..steps {
+    invariant identical(survey.search, search)
+
+    _ = survey.step()
+  }
+
+  edge = try survey.edges.get(position)
+  spec tree = survey.walk.memory()
+  proof if edge.kind is :back
+      and tree.find(edge.source) is some(source)
+      and tree.find(edge.target) is some(target) {
+    back_edge_closes_a_cycle(tree, search, source, target)
+  }
+
+  Kept { edge, cycle: survey.walk.cycle_of(edge) }
+}
+
+// Whether each node leads to the next and the last to the first, and none is there twice.
+spec fn is_cycle(search: Search, cycle: [Int]) -> Bool {
+  cycle.size > 0
+    and has_edge(search, cycle[cycle.size - 1], cycle[0])
+    and (every step in 1..cycle.size { has_edge(search, cycle[step - 1], cycle[step]) })
+    and cycle.all_distinct(node => node)
+}
+
+// A walk that's advanced by `next_event`, and what it has reported.
+type Survey { search: Search, walk: DepthFirst<Int>, edges: List<Edge<Int>> }
+  claim is_about(@walk.memory(), @search)
+  claim every edge in @edges { has_edge(@search, edge.source, edge.target) }
+  claim every edge in @edges {
+    if edge.kind is :back { leads_to_ancestor(@walk.memory(), edge) }
+  }
+
+fn Survey.new(search: Search) -> Survey {
+  claim identical(result.search, search)
+
+  Survey { search, walk: DepthFirst.new(search.starts, search.limit), edges: [] }
+}
+
+// Records the next event, or returns false if the walk is over.
+fn Survey.step(edit self) -> Bool {
+  claim identical(@search, old @search)
+
+  spec before = @walk.memory()
+  event = step_by_event(edit @walk, @search)
+  prove every edge in @edges {
+    if edge.kind is :back { leads_to_ancestor(@walk.memory(), edge) }
+  } by {
+    if before.find(edge.source) is some(source) and before.find(edge.target) is some(target) {
+      ancestors_are_kept(before, @walk.memory(), target, source)
+    }
+  }
+
+  if event is some(:edge(edge)) { @edges.push(edge) }
+  event is not none
+}
+
+// Takes the next event, and prunes a node that it yields if the search says to.
+fn step_by_event(edit walk: DepthFirst<Int>, search: Search) -> Event<Int>? {
+  proved require is_about(walk.memory(), search)
+
+  claim is_about(walk.memory(), search) and extends(walk.memory(), (old walk).memory())
+  claim if result is some(:edge(edge)) {
+    has_edge(search, edge.source, edge.target)
+      and (edge.kind is not :back or leads_to_ancestor(walk.memory(), edge))
+  }
+
+  event = walk.next_event(node => successors(search, node))
+  if event is some(:visit(visit)) and search.pruned.has(visit.node) { walk.prune() }
+  event
+}
+
+spec fn leads_to_ancestor(tree: Tree<Int>, edge: Edge<Int>) -> Bool {
+  tree.find(edge.source) is some(source)
+    and tree.find(edge.target) is some(target)
+    and tree.is_ancestor(target, source)
+}
+
+// Whether the earlier tree's nodes are all still in their places.
+spec fn extends(tree: Tree<Int>, earlier: Tree<Int>) -> Bool {
+  earlier.size() <= tree.size() and every id in 0..earlier.size() {
+    tree.node(id) == earlier.node(id)
+      and tree.parent(id) == earlier.parent(id)
+      and tree.depth(id) == earlier.depth(id)
+  }
+}
+
+proof fn ancestors_are_kept(earlier: Tree<Int>, tree: Tree<Int>, ancestor: Id, id: Id) {
+  require extends(tree, earlier), id < earlier.size()
+  decreases id
+
+  claim tree.is_ancestor(ancestor, id) == earlier.is_ancestor(ancestor, id)
+
+  if tree.parent(id) is some(parent) { ancestors_are_kept(earlier, tree, ancestor, parent) }
+}
+
+proof fn back_edge_closes_a_cycle(tree: Tree<Int>, search: Search, source: Id, target: Id) {
+  require is_about(tree, search), source < tree.size(), tree.is_ancestor(target, source)
+  require has_edge(search, tree.node(source), tree.node(target))
+
+  claim tree.depth(target) <= tree.depth(source)
+  claim tree.lineage(source)[tree.depth(target)] == tree.node(target)
+  claim is_cycle(search, tree.lineage(source)[tree.depth(target)..])
+
+  lineage_lists_ancestors(tree, target, source)
+  lineage_is_a_path(tree, search, source)
+  lineage_has_no_repeats(tree, source)
+}
+
+proof fn lineage_has_no_repeats(tree: Tree<Int>, id: Id) {
+  require id < tree.size()
+  decreases id
+
+  claim tree.lineage(id).all_distinct(node => node)
+
+  if tree.parent(id) is some(parent) {
+    lineage_has_no_repeats(tree, parent)
+    lineage_lists_ancestors(tree, id, parent)
+  }
+}
