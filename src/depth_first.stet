@@ -103,6 +103,24 @@ pub fn DepthFirst.next_event<N: Key + Copy + Owned, E>(
   claim if (old @tree).agrees_with(successors) { @tree.agrees_with(successors) }
   claim if succeeds and result is none and @tree.is_steady() { @tree.is_closed() }
 
+  // An edge stops waiting only by being reported, and none is left waiting at the end.
+  claim if succeeds and @tree.is_steady() {
+    every id in 0..@tree.size() {
+      every node: N {
+        if (id == old @tree.size() or (old self).is_waiting(id, node))
+            and not @is_waiting(id, node) {
+          @tree.has_asked(id)
+            and (not @tree.leads(id, node)
+              or result is some(:edge(edge))
+                and edge.source == @tree.node(id)
+                and edge.target == node)
+        }
+      }
+    }
+  }
+
+  claim if succeeds and result is none { @route.is_empty() }
+
   // A step that yields no node makes progress, so `next` can't go on forever.
   claim if succeeds and result is some(:finish(_)) { @route.size < old @route.size }
   claim if succeeds and result is some(:edge(_)) {
@@ -144,9 +162,6 @@ pub fn DepthFirst.prune(edit self) {
 // Returns the route that the walk took from a start to this node, including both, or none if the
 // node hasn't been yielded.
 pub fn DepthFirst.path_to(self, node: N) -> List<N>? { @tree.path_to(node) }
-
-// All that the walk remembers, for proved.stet.
-internal spec fn DepthFirst.memory(self) -> Tree<N> { @tree }
 
 // Returns the cycle that one of this walk's back edges closes, from its target to its source, so
 // that each node leads to the next and the last to the first. It's none for any other kind of edge.
@@ -191,6 +206,10 @@ fn DepthFirst.enter_next_start(edit self) -> Visit<N>? {
 
   claim @tree.has_recorded(old @tree, result) and @tree.has_same_answers(old @tree)
   claim if result is none { @starts.is_empty() and @route.is_empty() }
+  claim if result is not none {
+    @route.size == 1 and @route[0].id == old @tree.size() and @route[0].pending is none
+  }
+
   claim @tree.can_prune == (result is not none or old @tree.can_prune)
 
   while @starts.pop() is some(start) {
@@ -198,6 +217,24 @@ fn DepthFirst.enter_next_start(edit self) -> Visit<N>? {
   }
 
   none
+}
+
+// All that the walk remembers, for proved.stet.
+internal spec fn DepthFirst.memory(self) -> Tree<N> { @tree }
+
+internal spec fn DepthFirst.frames(self) -> [Frame<N>] { @route }
+
+// Whether a node has been yielded, and isn't finished.
+internal spec fn DepthFirst.is_open(self, id: Id) -> Bool { is_on_route(@route, @tree, id) }
+
+// Whether the walk has yet to follow this edge, supposing that the graph has it.
+internal spec fn DepthFirst.is_waiting(self, source: Id, target: N) -> Bool {
+  @is_open(source)
+    and if @route[@tree.depth(source)].pending is some(pending) {
+      pending.has(target)
+    } else {
+      true
+    }
 }
 
 // An edge's kind, by its definition in terms of ancestors.

@@ -2,6 +2,7 @@
 // the package's promises in terms of the graph alone.
 part survey
 
+import ./frame { work_left }
 import ./tree { Id, Tree, lineage_lists_ancestors }
 import ../walks { BreadthFirst, DepthFirst, Edge, Event, IterativeDeepening, Visit }
 

@@ -1,6 +1,44 @@
 // What a build tool relies on: a depth-first walk's edges, and the cycles that they close.
 part of proved
 
+pub data Report { visits: List<Visit<Int>>, edges: List<Edge<Int>> }
+
+// Takes the events of a walk until there are no more.
+pub fn report(search: Search) -> Report {
+  claim terminates
+
+  // It reports just the edges of the nodes that it yields, unless they're pruned or at the limit.
+  claim every source: Int, target: Int {
+    is_reported(result.edges, source, target)
+      == (has_edge(search, source, target) and any visit in result.visits {
+        visit.node == source and expands(search, source, visit.depth)
+      })
+  }
+
+  var survey = Survey.new(search)
+  while survey.step() {
+    invariant identical(survey.search, search)
+    decreases (
+      nodes(search).size - survey.walk.memory().size(),
+      survey.walk.frames().size,
+      work_left(survey.walk.frames()),
+    )
+
+    proof tree_is_no_larger(survey.walk.memory(), search)
+  }
+
+  Report { visits: survey.visits, edges: survey.edges }
+}
+
+spec fn expands(search: Search, node: Int, depth: Int) -> Bool {
+  not search.pruned.has(node)
+    and (search.limit is none or search.limit is some(limit) and depth < limit)
+}
+
+spec fn is_reported(edges: [Edge<Int>], source: Int, target: Int) -> Bool {
+  any edge in edges { edge.source == source and edge.target == target }
+}
+
 pub data Kept { edge: Edge<Int>, cycle: List<Int>? }
 
 // Takes some events of a walk, and only then asks for the cycle of an edge that it reported.
@@ -43,9 +81,26 @@ spec fn is_cycle(search: Search, cycle: [Int]) -> Bool {
 }
 
 // A walk that's advanced by `next_event`, and what it has reported.
-type Survey { search: Search, walk: DepthFirst<Int>, edges: List<Edge<Int>> }
+type Survey {
+  search: Search,
+  walk: DepthFirst<Int>,
+  visits: List<Visit<Int>> = [],
+  edges: List<Edge<Int>> = [],
+}
   claim is_about(@walk.memory(), @search)
-  claim every edge in @edges { has_edge(@search, edge.source, edge.target) }
+  claim @visits.size == @walk.memory().size() and every id, visit in @visits {
+    @walk.memory().node(id) == visit.node and @walk.memory().depth(id) == visit.depth
+  }
+
+  claim every edge in @edges {
+    should_follow(@walk.memory(), @search, edge.source, edge.target)
+  }
+  claim every source: Int, target: Int {
+    if should_follow(@walk.memory(), @search, source, target) {
+      is_reported(@edges, source, target) or is_waiting(@walk, source, target)
+    }
+  }
+
   claim every edge in @edges {
     if edge.kind is :back { leads_to_ancestor(@walk.memory(), edge) }
   }
@@ -53,12 +108,13 @@ type Survey { search: Search, walk: DepthFirst<Int>, edges: List<Edge<Int>> }
 fn Survey.new(search: Search) -> Survey {
   claim identical(result.search, search)
 
-  Survey { search, walk: DepthFirst.new(search.starts, search.limit), edges: [] }
+  Survey { search, walk: DepthFirst.new(search.starts, search.limit) }
 }
 
 // Records the next event, or returns false if the walk is over.
 fn Survey.step(edit self) -> Bool {
   claim identical(@search, old @search)
+  claim if result { has_advanced(@walk, old @walk) } else { @walk.frames().is_empty() }
 
   spec before = @walk.memory()
   event = step_by_event(edit @walk, @search)
@@ -70,6 +126,7 @@ fn Survey.step(edit self) -> Bool {
     }
   }
 
+  if event is some(:visit(visit)) { @visits.push(visit) }
   if event is some(:edge(edge)) { @edges.push(edge) }
   event is not none
 }
@@ -78,15 +135,55 @@ fn Survey.step(edit self) -> Bool {
 fn step_by_event(edit walk: DepthFirst<Int>, search: Search) -> Event<Int>? {
   proved require is_about(walk.memory(), search)
 
-  claim is_about(walk.memory(), search) and extends(walk.memory(), (old walk).memory())
+  spec before = (old walk).memory()
+
+  claim is_about(walk.memory(), search) and extends(walk.memory(), before)
+  claim if result is none { walk.frames().is_empty() } else { has_advanced(walk, old walk) }
+  claim if result is some(:visit(visit)) {
+    walk.memory().size() == before.size() + 1
+      and walk.memory().node(before.size()) == visit.node
+      and walk.memory().depth(before.size()) == visit.depth
+  } else {
+    walk.memory().size() == before.size()
+  }
+
   claim if result is some(:edge(edge)) {
-    has_edge(search, edge.source, edge.target)
+    should_follow(walk.memory(), search, edge.source, edge.target)
       and (edge.kind is not :back or leads_to_ancestor(walk.memory(), edge))
+  }
+
+  claim every source: Int, target: Int {
+    if should_follow(walk.memory(), search, source, target)
+        and (not before.has(source) or is_waiting(old walk, source, target)) {
+      is_waiting(walk, source, target)
+        or result is some(:edge(edge)) and edge.source == source and edge.target == target
+    }
   }
 
   event = walk.next_event(node => successors(search, node))
   if event is some(:visit(visit)) and search.pruned.has(visit.node) { walk.prune() }
   event
+}
+
+spec fn should_follow(tree: Tree<Int>, search: Search, source: Int, target: Int) -> Bool {
+  has_edge(search, source, target)
+    and tree.find(source) is some(id)
+    and expands(search, source, tree.depth(id))
+}
+
+spec fn is_waiting(walk: DepthFirst<Int>, source: Int, target: Int) -> Bool {
+  walk.memory().find(source) is some(id) and walk.is_waiting(id, target)
+}
+
+// Whether the walk has yielded a node, backed out of one or followed an edge.
+spec fn has_advanced(walk: DepthFirst<Int>, earlier: DepthFirst<Int>) -> Bool {
+  if walk.memory().size() != earlier.memory().size() {
+    walk.memory().size() > earlier.memory().size()
+  } else if walk.frames().size != earlier.frames().size {
+    walk.frames().size < earlier.frames().size
+  } else {
+    work_left(walk.frames()) < work_left(earlier.frames())
+  }
 }
 
 spec fn leads_to_ancestor(tree: Tree<Int>, edge: Edge<Int>) -> Bool {
