@@ -103,6 +103,28 @@ pub fn DepthFirst.next_event<N: Key + Copy + Owned, E>(
   claim if (old @tree).agrees_with(successors) { @tree.agrees_with(successors) }
   claim if succeeds and result is none and @tree.is_steady() { @tree.is_closed() }
 
+  // A node is open from its visit to its finish, and the newest open one is the first to finish.
+  claim every id in 0..@tree.size() {
+    if succeeds and result is some(:finish(node)) {
+      @is_open(id) == ((old self).is_open(id) and @tree.node(id) != node)
+    } else {
+      @is_open(id) == ((old self).is_open(id) or id == old @tree.size())
+    }
+  }
+
+  claim if succeeds and result is some(:finish(node)) {
+    @tree.find(node) is some(id)
+      and (old self).is_open(id)
+      and every later in id..@tree.size() { not @is_open(later) }
+  }
+
+  // An edge is a back edge if its target is open.
+  claim if succeeds and result is some(:edge(edge)) {
+    @tree.find(edge.source) is some(source)
+      and @is_open(source)
+      and if @tree.find(edge.target) is some(target) and @is_open(target) { edge.kind is :back }
+  }
+
   // An edge stops waiting only by being reported, and none is left waiting at the end.
   claim if succeeds and @tree.is_steady() {
     every id in 0..@tree.size() {
@@ -194,6 +216,7 @@ fn classify<N: Key + Copy + Owned>(
   spec is_source = is_route(route, tree) and is_nested(route, tree) and route.last()?.id == source
 
   claim if is_source { result == kind_of(tree, source, target) }
+  claim if tree.find(target) is some(id) and is_on_route(route, tree, id) { result is :back }
 
   id = tree.find(target) else return :tree
   proof if is_source { ancestors_are_the_route(route, tree, route.size - 1, id) }

@@ -1,10 +1,11 @@
 // What a build tool relies on: a depth-first walk's edges, and the cycles that they close.
 part of proved
 
-pub data Report { visits: List<Visit<Int>>, edges: List<Edge<Int>> }
+pub data Report { visits: List<Visit<Int>>, edges: List<Edge<Int>>, finished: List<Int> }
 
-// Takes the events of a walk until there are no more.
-pub fn report(search: Search) -> Report {
+// Takes the events of a walk until there are no more. Only the claims use the lasso, which is any
+// path that comes back to one of its own nodes.
+pub fn report(search: Search, lasso: [Int]) -> Report {
   claim terminates
 
   // It reports just the edges of the nodes that it yields, unless they're pruned or at the limit.
@@ -13,6 +14,23 @@ pub fn report(search: Search) -> Report {
       == (has_edge(search, source, target) and any visit in result.visits {
         visit.node == source and expands(search, source, visit.depth)
       })
+  }
+
+  // Each node finishes once, and after all that it leads to, other than by a back edge.
+  claim result.finished.all_distinct(node => node)
+  claim every node: Int {
+    result.finished.has(node) == any visit in result.visits { visit.node == node }
+  }
+
+  claim every edge in result.edges {
+    edge.kind is :back or comes_before(result.finished, edge.target, edge.source)
+  }
+
+  // With no limit, a cycle that can be reached always gives a back edge.
+  claim if search.limit is none
+      and is_path(search, lasso)
+      and not lasso.all_distinct(node => node) {
+    any edge in result.edges { edge.kind is :back }
   }
 
   var survey = Survey.new(search)
@@ -27,7 +45,17 @@ pub fn report(search: Search) -> Report {
     proof tree_is_no_larger(survey.walk.memory(), search)
   }
 
-  Report { visits: survey.visits, edges: survey.edges }
+  proof if search.limit is none
+      and is_path(search, lasso)
+      and every edge in survey.edges { edge.kind is not :back } {
+    paths_finish_backwards(survey, lasso, lasso.size - 1)
+  }
+
+  Report { visits: survey.visits, edges: survey.edges, finished: survey.finished }
+}
+
+spec fn comes_before(order: [Int], first: Int, second: Int) -> Bool {
+  order.find(first) is some(early) and order.find(second) is some(late) and early < late
 }
 
 spec fn expands(search: Search, node: Int, depth: Int) -> Bool {
@@ -86,6 +114,7 @@ type Survey {
   walk: DepthFirst<Int>,
   visits: List<Visit<Int>> = [],
   edges: List<Edge<Int>> = [],
+  finished: List<Int> = [],
 }
   claim is_about(@walk.memory(), @search)
   claim @visits.size == @walk.memory().size() and every id, visit in @visits {
@@ -105,6 +134,20 @@ type Survey {
     if edge.kind is :back { leads_to_ancestor(@walk.memory(), edge) }
   }
 
+  claim @finished.all_distinct(node => node)
+  claim every node: Int { @finished.has(node) == is_finished(@walk, node) }
+
+  // The target of any edge but a back edge is on its way to finishing before the source.
+  claim every edge in @edges {
+    if edge.kind is not :back {
+      if @finished.has(edge.source) {
+        comes_before(@finished, edge.target, edge.source)
+      } else {
+        is_finished(@walk, edge.target) or is_newer(@walk.memory(), edge.target, edge.source)
+      }
+    }
+  }
+
 fn Survey.new(search: Search) -> Survey {
   claim identical(result.search, search)
 
@@ -114,7 +157,7 @@ fn Survey.new(search: Search) -> Survey {
 // Records the next event, or returns false if the walk is over.
 fn Survey.step(edit self) -> Bool {
   claim identical(@search, old @search)
-  claim if result { has_advanced(@walk, old @walk) } else { @walk.frames().is_empty() }
+  claim if result { has_advanced(@walk, old @walk) } else { has_ended(@walk) }
 
   spec before = @walk.memory()
   event = step_by_event(edit @walk, @search)
@@ -128,6 +171,7 @@ fn Survey.step(edit self) -> Bool {
 
   if event is some(:visit(visit)) { @visits.push(visit) }
   if event is some(:edge(edge)) { @edges.push(edge) }
+  if event is some(:finish(node)) { @finished.push(node) }
   event is not none
 }
 
@@ -138,7 +182,7 @@ fn step_by_event(edit walk: DepthFirst<Int>, search: Search) -> Event<Int>? {
   spec before = (old walk).memory()
 
   claim is_about(walk.memory(), search) and extends(walk.memory(), before)
-  claim if result is none { walk.frames().is_empty() } else { has_advanced(walk, old walk) }
+  claim if result is none { has_ended(walk) } else { has_advanced(walk, old walk) }
   claim if result is some(:visit(visit)) {
     walk.memory().size() == before.size() + 1
       and walk.memory().node(before.size()) == visit.node
@@ -160,6 +204,26 @@ fn step_by_event(edit walk: DepthFirst<Int>, search: Search) -> Event<Int>? {
     }
   }
 
+  claim every node: Int {
+    is_finished(walk, node)
+      == (is_finished(old walk, node) or result is some(:finish(last)) and last == node)
+  }
+
+  claim if result is some(:finish(node)) {
+    not is_finished(old walk, node)
+      and (every other: Int {
+        if before.has(other) and is_newer(before, other, node) { is_finished(old walk, other) }
+      })
+      and every target: Int {
+        if should_follow(before, search, node, target) { before.has(target) }
+      }
+  }
+
+  claim if result is some(:edge(edge)) {
+    not is_finished(walk, edge.source)
+      and (edge.kind is :back or is_finished(walk, edge.target) or not before.has(edge.target))
+  }
+
   event = walk.next_event(node => successors(search, node))
   if event is some(:visit(visit)) and search.pruned.has(visit.node) { walk.prune() }
   event
@@ -173,6 +237,19 @@ spec fn should_follow(tree: Tree<Int>, search: Search, source: Int, target: Int)
 
 spec fn is_waiting(walk: DepthFirst<Int>, source: Int, target: Int) -> Bool {
   walk.memory().find(source) is some(id) and walk.is_waiting(id, target)
+}
+
+spec fn is_finished(walk: DepthFirst<Int>, node: Int) -> Bool {
+  walk.memory().find(node) is some(id) and not walk.is_open(id)
+}
+
+// Whether the node was yielded after the other one, or hasn't been yet.
+spec fn is_newer(tree: Tree<Int>, node: Int, other: Int) -> Bool {
+  tree.find(other) is some(earlier) and if tree.find(node) is some(id) { earlier < id }
+}
+
+spec fn has_ended(walk: DepthFirst<Int>) -> Bool {
+  walk.frames().is_empty() and walk.memory().is_closed()
 }
 
 // Whether the walk has yielded a node, backed out of one or followed an edge.
@@ -232,5 +309,23 @@ proof fn lineage_has_no_repeats(tree: Tree<Int>, id: Id) {
   if tree.parent(id) is some(parent) {
     lineage_has_no_repeats(tree, parent)
     lineage_lists_ancestors(tree, id, parent)
+  }
+}
+
+// With no back edge, each node on a path finishes before the earlier ones, so none is there twice.
+proof fn paths_finish_backwards(survey: Survey, path: [Int], step: Int) {
+  require has_ended(survey.walk), every edge in survey.edges { edge.kind is not :back }
+  require survey.search.limit is none, is_path(survey.search, path), 0 <= step < path.size
+  decreases step
+
+  claim every later in 0..=step {
+    survey.finished.has(path[later])
+      and every earlier in 0..later { comes_before(survey.finished, path[later], path[earlier]) }
+  }
+
+  if step > 0 {
+    paths_finish_backwards(survey, path, step - 1)
+    prove should_follow(survey.walk.memory(), survey.search, path[step - 1], path[step])
+    prove comes_before(survey.finished, path[step], path[step - 1])
   }
 }
