@@ -35,7 +35,7 @@ pub fn report(search: Search, lasso: [Int]) -> Report {
 
   var survey = Survey.new(search)
   while survey.step() {
-    invariant identical(survey.search, search)
+    invariant identical(survey.search, search) and survey.is_faithful()
     decreases (
       nodes(search).size - survey.walk.memory().size(),
       survey.walk.frames().size,
@@ -84,7 +84,7 @@ pub fn cycle_after(search: Search, steps: Size, position: Size) -> Kept? {
 
   var survey = Survey.new(search)
   for _ in 0..steps {
-    invariant identical(survey.search, search)
+    invariant identical(survey.search, search) and survey.is_faithful()
 
     _ = survey.step()
   }
@@ -116,47 +116,58 @@ type Survey {
   edges: List<Edge<Int>> = [],
   finished: List<Int> = [],
 }
-  claim is_about(@walk.memory(), @search)
-  claim @visits.size == @walk.memory().size() and every id, visit in @visits {
+
+// Whether the lists say all that the walk has done so far.
+spec fn Survey.is_faithful(self) -> Bool {
+  is_about(@walk.memory(), @search) and @has_visits() and @has_edges() and @has_finishes()
+}
+
+spec fn Survey.has_visits(self) -> Bool {
+  @visits.size == @walk.memory().size() and every id, visit in @visits {
     @walk.memory().node(id) == visit.node and @walk.memory().depth(id) == visit.depth
   }
+}
 
-  claim every edge in @edges {
+// Whether each edge that the walk should follow is listed or still waiting, and no other is listed.
+spec fn Survey.has_edges(self) -> Bool {
+  (every edge in @edges {
     should_follow(@walk.memory(), @search, edge.source, edge.target)
-  }
-  claim every source: Int, target: Int {
-    if should_follow(@walk.memory(), @search, source, target) {
-      is_reported(@edges, source, target) or is_waiting(@walk, source, target)
+      and (edge.kind is not :back or leads_to_ancestor(@walk.memory(), edge))
+  })
+    and every source: Int, target: Int {
+      if should_follow(@walk.memory(), @search, source, target) {
+        is_reported(@edges, source, target) or is_waiting(@walk, source, target)
+      }
     }
-  }
+}
 
-  claim every edge in @edges {
-    if edge.kind is :back { leads_to_ancestor(@walk.memory(), edge) }
-  }
-
-  claim @finished.all_distinct(node => node)
-  claim every node: Int { @finished.has(node) == is_finished(@walk, node) }
-
-  // The target of any edge but a back edge is on its way to finishing before the source.
-  claim every edge in @edges {
-    if edge.kind is not :back {
-      if @finished.has(edge.source) {
+// Whether the finished nodes are listed, and the target of any edge but a back edge is on its way
+// to finishing before the source.
+spec fn Survey.has_finishes(self) -> Bool {
+  @finished.all_distinct(node => node)
+    and (every node: Int { @finished.has(node) == is_finished(@walk, node) })
+    and every edge in @edges {
+      if edge.kind is :back {
+        true
+      } else if @finished.has(edge.source) {
         comes_before(@finished, edge.target, edge.source)
       } else {
         is_finished(@walk, edge.target) or is_newer(@walk.memory(), edge.target, edge.source)
       }
     }
-  }
+}
 
 fn Survey.new(search: Search) -> Survey {
-  claim identical(result.search, search)
+  claim identical(result.search, search) and result.is_faithful()
 
   Survey { search, walk: DepthFirst.new(search.starts, search.limit) }
 }
 
 // Records the next event, or returns false if the walk is over.
 fn Survey.step(edit self) -> Bool {
-  claim identical(@search, old @search)
+  proved require @is_faithful()
+
+  claim identical(@search, old @search) and @is_faithful()
   claim if result { has_advanced(@walk, old @walk) } else { has_ended(@walk) }
 
   spec before = @walk.memory()
@@ -196,6 +207,7 @@ fn step_by_event(edit walk: DepthFirst<Int>, search: Search) -> Event<Int>? {
       and (edge.kind is not :back or leads_to_ancestor(walk.memory(), edge))
   }
 
+  // An edge stops waiting only by being reported.
   claim every source: Int, target: Int {
     if should_follow(walk.memory(), search, source, target)
         and (not before.has(source) or is_waiting(old walk, source, target)) {
@@ -209,6 +221,7 @@ fn step_by_event(edit walk: DepthFirst<Int>, search: Search) -> Event<Int>? {
       == (is_finished(old walk, node) or result is some(:finish(last)) and last == node)
   }
 
+  // A node finishes after all the newer ones, and once all of its targets have been yielded.
   claim if result is some(:finish(node)) {
     not is_finished(old walk, node)
       and (every other: Int {
@@ -225,6 +238,10 @@ fn step_by_event(edit walk: DepthFirst<Int>, search: Search) -> Event<Int>? {
   }
 
   event = walk.next_event(node => successors(search, node))
+  proof if event is some(:edge(edge)) and walk.memory().find(edge.source) is some(id) {
+    leads_along_edges(walk.memory(), search, id, edge.target)
+  }
+
   if event is some(:visit(visit)) and search.pruned.has(visit.node) { walk.prune() }
   event
 }
@@ -314,7 +331,8 @@ proof fn lineage_has_no_repeats(tree: Tree<Int>, id: Id) {
 
 // With no back edge, each node on a path finishes before the earlier ones, so none is there twice.
 proof fn paths_finish_backwards(survey: Survey, path: [Int], step: Int) {
-  require has_ended(survey.walk), every edge in survey.edges { edge.kind is not :back }
+  require survey.is_faithful(), has_ended(survey.walk)
+  require every edge in survey.edges { edge.kind is not :back }
   require survey.search.limit is none, is_path(survey.search, path), 0 <= step < path.size
   decreases step
 

@@ -82,6 +82,7 @@ pub fn Tree.resume(edit self) {
 pub fn Tree.prune_newest(edit self) {
   require @can_prune
 
+  claim @is_pruned(@size() - 1)
   claim if (old self).is_sound() { @is_sound() }
 
   @origins.value_at(@size() - 1).is_pruned = true
