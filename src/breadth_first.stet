@@ -55,6 +55,9 @@ pub fn BreadthFirst.next<N: Key + Copy + Owned, E>(
   @tree.resume()
   loop {
     decreases (@tree.size() - (@parent else -1), @pending.size)
+
+    // An importer's proof that this never panics needs this stated.
+    invariant if @parent is some(id) { id < @tree.size() }
     invariant if (old @tree).agrees_with(successors) { @tree.agrees_with(successors) }
 
     if @pending.pop() is some(node) {
