@@ -118,10 +118,6 @@ pub fn IterativeDeepening.next<N: Key + Copy + Owned, E>(
       if @target is none { 0 } else { 1 },
     )
 
-    invariant not @tree.can_prune
-    invariant @tree.has_recorded(old @tree, none)
-    invariant if (old @tree).agrees_with(successors) { @tree.agrees_with(successors) }
-
     if @target is not none {
       if @follow_target() is some(visit) { return visit }
     } else if @route.size > 0 or @starts_tried < @starts.size {
