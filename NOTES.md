@@ -16,6 +16,8 @@
 6. A depth-first walk gives each edge its true kind, so it reports a back edge only if there's a
    cycle, and an unrestricted one always does if it can reach a cycle.
 7. No graph is so deep that it overflows my call stack.
+8. A walk of a finite graph comes to an end, and no call panics unless I prune at the wrong time.
+9. If my successor function fails and I retry, the walk does just what it would have done.
 
 ## Other rules
 - Starts and successors are followed in the order that they're listed. One that's repeated is yielded
@@ -26,5 +28,6 @@
 - A node counts as yielded from its `:visit` event, so it has no path yet at its tree edge.
 - A node that's pruned or at the limit still gets its `:finish` event.
 - It's too late to prune once the walk has been advanced, even if that call failed.
+- Pruning a node twice is the same as pruning it once.
 - Iterative deepening yields in the same order as breadth-first. If a node's successors change between
   rounds, it still yields no node twice, but it may miss nodes, and its paths may not be shortest.

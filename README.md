@@ -55,7 +55,7 @@ An `Edge { source, target, kind }` is one of four kinds:
 | Kind | Its target |
 |-|-|
 | `:tree` | Is new, and is visited next |
-| `:back` | Is on the route to the source, or is the source. `cycle_of(edge)` returns the cycle |
+| `:back` | Is on the route to the source, or is the source. `cycle_of(edge)` returns the cycle, then or later |
 | `:forward` | Is finished, and was reached through the source |
 | `:cross` | Is finished, and was reached before the source |
 
@@ -87,23 +87,50 @@ The edges of a node that's pruned or at the limit are never seen, so either can 
 src/proved.stet proves these for every finite graph of Ints, with any starts, limit and pruned nodes,
 after any number of steps. There, a path stays within the limit and doesn't go through a pruned node.
 
+- The walk comes to an end.
 - No node is yielded twice.
 - Each node that was yielded has a path, and no other does. That path leads from a start along the
   graph's edges, and has as many of them as the node's depth.
 - In a breadth-first or iterative-deepening walk, no other path is shorter.
 - A walk that's over has yielded every node that has a path, unless it's depth first and has a limit.
 
-It's also proved that each edge that a depth-first walk reports is in the graph, and has the kind that
-its definition gives. The proofs cover calls that return, with a successor function that has no
-effects and always gives a node the same list.
+src/survey.stet proves these of the same graphs, for a walk that's advanced by `next_event` alone:
+
+- Its events come to an end. By then it has reported every edge of each node that it yielded, unless
+  that node was pruned or at the limit, and no other edge.
+- With no limit, it reports a back edge if a path from a start can run into itself.
+- However far the walk has moved on, `cycle_of` gives each back edge a real cycle from its target to
+  its source, with no node twice. It gives no other edge one.
+- Each node that's yielded finishes once, and after the targets of its reported edges, other than back
+  edges. So if there's no back edge, a build can go in the order that the nodes finish.
+
+It's also proved that each edge has the kind that its definition gives. All of that is for a successor
+function that has no effects, doesn't fail, and always gives a node the same list.
+
+These hold for Ints even if the successor function fails, or the graph changes between calls:
+
+- Every call ends, and none panics, other than `prune` when `can_prune` is false. That includes
+  overflowing the stack, but not running out of memory, or what your own function does.
+- After `next` or `next_event`, `can_prune` is true exactly if that call yielded a node.
+
+### What `stet add` reports
+
+It says that the package has 7 unproved guards and 1 loop that may not terminate, because it doesn't
+prove a package's claims. The guards are five lookups by a node's position, a depth's `+ 1` and a
+round's, and the loop is in `IterativeDeepening.next`. The proofs above rule them all out for Ints. To
+rule them out for your own nodes and successors, put `claim never panics` and `claim terminates` on a
+function of yours that calls `next`. For Text nodes and all three walks, that took half a minute.
 
 ## What's only tested
 
 These are tested with examples, and most of them against plain models on generated graphs:
 
-- A walk of a finite graph comes to an end, and doesn't panic.
-- The order of the nodes and events, that every edge is reported, and the cycles from `cycle_of`.
+- The order of the starts, nodes and events, which of several shortest paths is given, and that an edge
+  is reported as many times as it's listed.
 - Which nodes a depth-first walk with a limit yields.
 - Successors are asked for only when they're needed, and never for a node that's pruned or at the
-  limit. A walk carries on after they fail, and iterative deepening lets their order change.
-- A path of 200,000 edges doesn't overflow the stack. Nothing in the package recurses.
+  limit. Iterative deepening lets their order change.
+- A walk that's retried after a failure asks about the same node, and then does just what it would have
+  done, wherever the failure came. `next` and `next_event` can be mixed in any way.
+- `prune` panics when `can_prune` is false. That's checked on every call.
+- Nodes other than Ints, in a few examples.

@@ -1,5 +1,5 @@
 // This file is only here for its proofs. It drives each kind of walk as a user would, and states
-// the package's promises in terms of the graph alone.
+// the package's promises in terms of the graph alone. Those about edges are in survey.stet.
 part survey
 
 import ./frame { work_left }
@@ -67,7 +67,7 @@ pub fn explore(
     result.path is not none
   }
 
-  // The walk comes to an end, given one step more than the graph has nodes.
+  // The walk comes to an end, given more steps than there are starts and edges.
   claim never panics
   claim terminates
   claim result.is_over or result.visits.size == steps

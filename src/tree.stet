@@ -20,6 +20,7 @@ pub type Tree<N: Key + Copy + Owned> {
   // Whether the walk is paused at the newest node, and so hasn't asked for its successors.
   pub readonly can_prune: Bool,
 } where not can_prune or origins.size > 0
+  // A node is no deeper than the number of nodes before it, so no depth can overflow.
   claim every id in 0..@origins.size { @origins.value_at(id).depth <= id }
 
   // A node is one deeper than its parent, which came earlier.
@@ -141,7 +142,8 @@ pub fn Tree.path_to(self, node: N) -> List<N>? {
 // The claims are written in terms of these definitions, which are never compiled.
 //
 // No code that ships should have a `proved require`, even a private helper, since each program that
-// imported the package would have to prove it again for its own types.
+// imported the package would have to prove it again for its own types. A `must` line about panics
+// would do the same, so proved.stet claims `never panics` instead.
 
 // A node's ancestors, from its start down, and then the node itself.
 pub spec fn Tree.lineage(self, id: Int) -> [N] {
