@@ -224,6 +224,18 @@ test "cycles can be listed after the walk is over" {
   expect kept.filter_map(edge => walk.cycle_of(edge)) == [[1, 2, 3], [4], [0, 4, 5]]
 }
 
+test "200,000 short cycles along one route can all be listed" {
+  var walk = DepthFirst.new([0]), cycles = 0
+  while walk.next_event(n => if n < 200_000 { [n + 1, max(n - 1, 0)] } else { [] }) is some(event) {
+    if event is :edge(edge) and walk.cycle_of(edge) is some(cycle) {
+      expect cycle.size <= 2
+      cycles += 1
+    }
+  }
+
+  expect cycles == 200_000
+}
+
 test "an endless graph is only asked about as far as it's walked" {
   var walk = DepthFirst.new([1]), asked = List<Int>()
   for node in [1, 2, 4] {
