@@ -1,0 +1,74 @@
+// Each use of the package, on graphs of any size, for test/scaling.py to measure.
+import walks { DepthFirst }
+import ./any_walk { Strategy, Walk }
+
+pub type Shape = chain | two_way_chain | chain_with_loops | chain_with_returns | star | binary_tree
+
+// The nodes are numbered from 0, which is the start.
+fn Shape.successors(self, node: Int, size: Size) -> List<Int> {
+  targets: List<Int> = match self {
+    :chain => [node + 1]
+    :two_way_chain => [node + 1, node - 1]
+    :chain_with_loops => [node, node + 1]
+    :chain_with_returns => [node + 1, 0]
+    :star => if node == 0 { List.filled_by(size, leaf => leaf) } else { [0] }
+    :binary_tree => [2 * node + 1, 2 * node + 2, node / 2]
+  }
+
+  targets.filter(target => 0 <= target < size)
+}
+
+pub type Job = nodes(Strategy) | paths(Strategy) | events | cycles
+
+pub fn jobs() -> List<Job> {
+  var all: List<Job> = [:events, :cycles]
+  for strategy in Strategy.all { all.extend([:nodes(strategy), :paths(strategy)]) }
+  all
+}
+
+// A graph that counts the nodes that pass between the package and its user, in either direction.
+type Meter { shape: Shape, size: Size, traffic: Int = 0 }
+
+fn Meter.count(edit self, nodes: [Int]) { @traffic += nodes.size }
+
+fn Meter.successors(edit self, node: Int) -> List<Int> {
+  targets = @shape.successors(node, @size)
+  @count([node])
+  @count(targets)
+  targets
+}
+
+fn Meter.take_nodes(edit self, strategy: Strategy, wants_paths: Bool) {
+  var walk = Walk.new(strategy, [0])
+  while walk.next(node => @successors(node)) is some(visit) {
+    @count([visit.node])
+    if wants_paths and walk.path_to(visit.node) is some(path) { @count(path) }
+  }
+}
+
+fn Meter.take_events(edit self, wants_cycles: Bool) {
+  var walk = DepthFirst.new([0])
+  while walk.next_event(node => @successors(node)) is some(event) {
+    match event {
+      :visit(visit) => @count([visit.node])
+      :finish(node) => @count([node])
+      :edge(edge) => {
+        @count([edge.source, edge.target])
+        if wants_cycles and walk.cycle_of(edge) is some(cycle) { @count(cycle) }
+      }
+    }
+  }
+}
+
+// Does a job, and returns how much the package was given and gave back.
+pub fn traffic(job: Job, shape: Shape, size: Size) -> Int {
+  var meter = Meter { shape, size }
+  match job {
+    :nodes(strategy) => meter.take_nodes(strategy, wants_paths: false)
+    :paths(strategy) => meter.take_nodes(strategy, wants_paths: true)
+    :events => meter.take_events(wants_cycles: false)
+    :cycles => meter.take_events(wants_cycles: true)
+  }
+
+  meter.traffic
+}
