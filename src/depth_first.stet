@@ -197,13 +197,13 @@ pub fn DepthFirst.cycle_of(self, edge: Edge<N>) -> List<N>? {
   }
 
   if edge.kind is not :back { return none }
-  var path = try @path_to(edge.source)
-  proof if @tree.find(edge.source) is some(source) and @tree.find(edge.target) is some(target) {
-    lineage_lists_ancestors(@tree, target, source)
-    prove if @tree.is_ancestor(target, source) { path[@tree.depth(target)] == edge.target }
-  }
+  source = try @tree.find(edge.source)
+  target = try @tree.find(edge.target)
+  proof lineage_lists_ancestors(@tree, target, source)
 
-  path.split_off(try path.find(edge.target))
+  // The target is on the path to the source, unless the edge didn't come from this walk.
+  cycle = @tree.path_below(@tree.depth(target), source)
+  if cycle.first() == edge.target { cycle } else { none }
 }
 
 // Classifies an edge from the node at the end of the route.

@@ -123,10 +123,17 @@ pub fn Tree.path_to(self, node: N) -> List<N>? {
   claim if result is some(path) { @find(node) is some(id) and path == @lineage(id) }
   claim terminates
 
-  var path: List<N> = [node], id = try @find(node)
-  spec last = id
-  for depth in reverse 0..@depth(id) {
-    invariant id < @size() and @depth(id) == depth
+  @path_below(0, try @find(node))
+}
+
+// Returns the path to a node, without the ancestors that are above the top depth. It takes time in
+// proportion to what it returns, however deep that lies.
+pub fn Tree.path_below(self, top: Size, last: Id) -> List<N> {
+  claim if top <= @depth(last) { result == @lineage(last)[top..] }
+
+  var path: List<N> = [@node(last)], id = last
+  for depth in reverse top..@depth(last) {
+    invariant id < @size() and (top > @depth(last) or @depth(id) == depth)
     invariant path.size > 0 and path[path.size - 1] == @node(id)
     invariant @lineage(last) == @lineage(id) + path[..path.size - 1].reversed()
 

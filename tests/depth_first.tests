@@ -224,6 +224,13 @@ test "cycles can be listed after the walk is over" {
   expect kept.filter_map(edge => walk.cycle_of(edge)) == [[1, 2, 3], [4], [0, 4, 5]]
 }
 
+test "a made-up back edge has no cycle unless its target is on the path to its source" {
+  var walk = DepthFirst.new([0])
+  while walk.next(n => if n < 2 { [2 * n + 1, 2 * n + 2] } else { [] }) is not none {}
+  (source, target) = each((1, 2), (3, 2), (0, 3), (2, 3), (9, 0), (3, 9))
+  expect walk.cycle_of(Edge { source, target, kind: :back }) is none
+}
+
 test "200,000 short cycles along one route can all be listed" {
   var walk = DepthFirst.new([0]), cycles = 0
   while walk.next_event(n => if n < 200_000 { [n + 1, max(n - 1, 0)] } else { [] }) is some(event) {
