@@ -243,6 +243,20 @@ test "200,000 short cycles along one route can all be listed" {
   expect cycles == 200_000
 }
 
+// A node that holds its own successors, as a syntax tree's does.
+type Document = word(Text) | section(List<Document>)
+
+fn Document.parts(self) -> List<Document> {
+  if self is :section(parts) { parts } else { [] }
+}
+
+test "a document of 100,000 words can be walked" {
+  document = Document.section(List.filled_by(100_000, n => Document.word("word {n}")))
+  var walk = DepthFirst.new([document]), visits = 0
+  while walk.next(node => node.parts()) is not none { visits += 1 }
+  expect visits == 100_001
+}
+
 test "an endless graph is only asked about as far as it's walked" {
   var walk = DepthFirst.new([1]), asked = List<Int>()
   for node in [1, 2, 4] {
