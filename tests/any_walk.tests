@@ -3,12 +3,12 @@ import walks { BreadthFirst, DepthFirst, IterativeDeepening, Visit }
 
 pub type Strategy = breadth_first | depth_first | iterative_deepening
 
-pub type Walk =
-  | breadth_first(BreadthFirst<Int>)
-  | depth_first(DepthFirst<Int>)
-  | iterative_deepening(IterativeDeepening<Int>)
+pub type Walk<N: Key + Copy + Owned> =
+  | breadth_first(BreadthFirst<N>)
+  | depth_first(DepthFirst<N>)
+  | iterative_deepening(IterativeDeepening<N>)
 
-pub fn Walk.new(strategy: Strategy, starts: [Int], limit: Size? = none) -> Walk {
+pub fn Walk.new(strategy: Strategy, starts: [N], limit: Size? = none) -> Walk<N> {
   match strategy {
     :breadth_first => :breadth_first(BreadthFirst.new(starts, limit))
     :depth_first => :depth_first(DepthFirst.new(starts, limit))
@@ -16,7 +16,10 @@ pub fn Walk.new(strategy: Strategy, starts: [Int], limit: Size? = none) -> Walk 
   }
 }
 
-pub fn Walk.next<E>(edit self, successors: fn(Int) -> List<Int> fails E) -> Visit<Int>? fails E {
+pub fn Walk.next<N: Key + Copy + Owned, E>(
+  edit self,
+  successors: fn(N) -> List<N> fails E,
+) -> Visit<N>? fails E {
   match edit self {
     :breadth_first(walk) => walk.next(successors)
     :depth_first(walk) => walk.next(successors)
@@ -40,7 +43,7 @@ pub fn Walk.prune(edit self) {
   }
 }
 
-pub fn Walk.path_to(self, node: Int) -> List<Int>? {
+pub fn Walk.path_to(self, node: N) -> List<N>? {
   match self {
     :breadth_first(walk) => walk.path_to(node)
     :depth_first(walk) => walk.path_to(node)

@@ -7,7 +7,7 @@ import ./any_walk { Strategy, Walk }
 data Unavailable {}
 
 // Prunes a copy of the walk.
-fn prune_panics(walk: Walk) -> Bool {
+fn prune_panics(walk: Walk<Int>) -> Bool {
   sim.allow_panics(1)
   tasks.isolated(() => {
     var pruned = copy walk

@@ -2,7 +2,14 @@
 import walks { DepthFirst }
 import ./any_walk { Strategy, Walk }
 
-pub type Shape = chain | two_way_chain | chain_with_loops | chain_with_returns | star | binary_tree
+pub type Shape =
+  | chain
+  | two_way_chain
+  | chain_with_loops
+  | chain_with_returns
+  | fan
+  | star
+  | binary_tree
 
 // The nodes are numbered from 0, which is the start.
 fn Shape.successors(self, node: Int, size: Size) -> List<Int> {
@@ -10,7 +17,8 @@ fn Shape.successors(self, node: Int, size: Size) -> List<Int> {
     :chain => [node + 1]
     :two_way_chain => [node + 1, node - 1]
     :chain_with_loops => [node, node + 1]
-    :chain_with_returns => [node + 1, 0]
+    :chain_with_returns => [node + 1, 1]
+    :fan => if node == 0 { List.filled_by(size, leaf => leaf + 1) } else { [] }
     :star => if node == 0 { List.filled_by(size, leaf => leaf) } else { [0] }
     :binary_tree => [2 * node + 1, 2 * node + 2, node / 2]
   }
@@ -26,20 +34,31 @@ pub fn jobs() -> List<Job> {
   all
 }
 
-// A graph that counts the nodes that pass between the package and its user, in either direction.
-type Meter { shape: Shape, size: Size, traffic: Int = 0 }
+// A node is its number, repeated to make it as large as it should be.
+type Node = List<Int>
 
-fn Meter.count(edit self, nodes: [Int]) { @traffic += nodes.size }
+// A large start is as large as the rest of the graph, like the root of a syntax tree.
+pub type Start = small | large
 
-fn Meter.successors(edit self, node: Int) -> List<Int> {
-  targets = @shape.successors(node, @size)
+// A graph that adds up the sizes of the nodes that pass between the package and its user, in either
+// direction.
+type Meter { shape: Shape, start: Start, size: Size, traffic: Int = 0 }
+
+fn Meter.node(self, number: Int) -> Node {
+  List.filled(if number == 0 and @start is :large { @size } else { 1 }, number)
+}
+
+fn Meter.count(edit self, nodes: [Node]) { @traffic += nodes.sum(node => node.size) }
+
+fn Meter.successors(edit self, node: Node) -> List<Node> {
+  targets = @shape.successors(node[0], @size).map(number => @node(number))
   @count([node])
   @count(targets)
   targets
 }
 
 fn Meter.take_nodes(edit self, strategy: Strategy, wants_paths: Bool) {
-  var walk = Walk.new(strategy, [0])
+  var walk = Walk.new(strategy, [@node(0)])
   while walk.next(node => @successors(node)) is some(visit) {
     @count([visit.node])
     if wants_paths and walk.path_to(visit.node) is some(path) { @count(path) }
@@ -47,7 +66,7 @@ fn Meter.take_nodes(edit self, strategy: Strategy, wants_paths: Bool) {
 }
 
 fn Meter.take_events(edit self, wants_cycles: Bool) {
-  var walk = DepthFirst.new([0])
+  var walk = DepthFirst.new([@node(0)])
   while walk.next_event(node => @successors(node)) is some(event) {
     match event {
       :visit(visit) => @count([visit.node])
@@ -61,8 +80,8 @@ fn Meter.take_events(edit self, wants_cycles: Bool) {
 }
 
 // Does a job, and returns how much the package was given and gave back.
-pub fn traffic(job: Job, shape: Shape, size: Size) -> Int {
-  var meter = Meter { shape, size }
+pub fn traffic(job: Job, shape: Shape, start: Start, size: Size) -> Int {
+  var meter = Meter { shape, start, size }
   match job {
     :nodes(strategy) => meter.take_nodes(strategy, wants_paths: false)
     :paths(strategy) => meter.take_nodes(strategy, wants_paths: true)
