@@ -13,6 +13,10 @@ pub data Edge<N> { source: N, target: N, kind: EdgeKind }
 // A node's `visit` and `finish` enclose its edges, and all that the walk first reached by them.
 pub type Event<N> = visit(Visit<N>) | edge(Edge<N>) | finish(N)
 
+// An event that gives a node on the route by its Id. A large node may have many edges, and `next`
+// passes over them without paying for a copy of it at each.
+type Step<N> = visit(Visit<N>) | edge(Id, N, EdgeKind) | finish(Id)
+
 // A walk that follows each route as far as it goes before it backs up, as a recursive search would.
 // It asks for a node's successors at most once.
 pub type DepthFirst<N: Key + Copy + Owned> {
@@ -76,19 +80,20 @@ pub fn DepthFirst.next<N: Key + Copy + Owned, E>(
   claim if (old @tree).agrees_with(successors) { @tree.agrees_with(successors) }
   claim if succeeds and result is none and @tree.is_steady() { @tree.is_closed() }
 
-  while @next_event(successors) is some(event) {
+  while @step(successors) is some(step) {
     decreases (@route.size, work_left(@route))
     invariant @tree.has_recorded(old @tree, none)
     invariant if (old @tree).agrees_with(successors) { @tree.agrees_with(successors) }
 
-    if event is :visit(visit) { return visit }
+    if step is :visit(visit) { return visit }
   }
 
   none
 }
 
 // Like `next`, but also stops at each edge, and at each node that the walk backs out of. The two
-// can be mixed. The edges of a node that's pruned or at the limit are never seen.
+// can be mixed. The edges of a node that's pruned or at the limit are never seen. Each edge holds a
+// copy of its source, so put a large node in a `Frozen`.
 pub fn DepthFirst.next_event<N: Key + Copy + Owned, E>(
   edit self,
   successors: fn(N) -> List<N> fails E,
@@ -143,7 +148,7 @@ pub fn DepthFirst.next_event<N: Key + Copy + Owned, E>(
 
   claim if succeeds and result is none { @route.is_empty() }
 
-  // A step that yields no node makes progress, so `next` can't go on forever.
+  // A step that yields no node makes progress, so the events can't go on forever.
   claim if succeeds and result is some(:finish(_)) { @route.size < old @route.size }
   claim if succeeds and result is some(:edge(_)) {
     @route.size == old @route.size and work_left(@route) < work_left(old @route)
@@ -156,6 +161,18 @@ pub fn DepthFirst.next_event<N: Key + Copy + Owned, E>(
       and (not @tree.is_steady() or @tree.leads(id, edge.target))
   }
 
+  match try @step(successors) {
+    :visit(visit) => :visit(visit)
+    :edge(source, target, kind) => :edge(Edge { source: @tree.node(source), target, kind })
+    :finish(id) => :finish(@tree.node(id))
+  }
+}
+
+// It's inline so that its callers' proofs read its code, and it needn't repeat their claims.
+inline fn DepthFirst.step<N: Key + Copy + Owned, E>(
+  edit self,
+  successors: fn(N) -> List<N> fails E,
+) -> Step<N>? fails E {
   @tree.resume()
   if @discovered.take() is some(node) { return :visit(enter(edit @route, edit @tree, node)) }
   edit frame = @route.last() else return :visit(try @enter_next_start())
@@ -163,11 +180,11 @@ pub fn DepthFirst.next_event<N: Key + Copy + Owned, E>(
   if frame.next_successor(edit @tree, successors) is some(target) {
     kind = classify(@route, @tree, source, target)
     if kind is :tree { @discovered = target }
-    return :edge(Edge { source: @tree.node(source), target, kind })
+    return :edge(source, target, kind)
   }
 
   _ = @route.pop()
-  :finish(@tree.node(source))
+  :finish(source)
 }
 
 // Whether the walk's last step yielded a node, which is when `prune` may be called.
