@@ -1,0 +1,51 @@
+#!/bin/sh
+# Follows README's advice as an importer would: proves, for nodes and successors of its own, that
+# the package's calls end and don't panic. The package's own proofs can pass while these don't.
+set -eu
+
+package=$PWD
+scratch=$(mktemp -d)
+trap 'rm -rf "$scratch"' EXIT
+stet new "$scratch/importer" tool empty >/dev/null
+cd "$scratch/importer"
+stet add "$package" me/walks >/dev/null
+
+cat >src/main.stet <<'END'
+import me/walks { BreadthFirst, DepthFirst, IterativeDeepening }
+
+type Graph = Map<Text, List<Text>>
+
+fn successors(graph: Graph, name: Text) -> List<Text> { graph.get(name) else [] }
+
+fn step_breadth_first(edit walk: BreadthFirst<Text>, graph: Graph) {
+  claim never panics
+  claim terminates
+
+  _ = walk.next(name => successors(graph, name))
+}
+
+fn step_depth_first(edit walk: DepthFirst<Text>, graph: Graph) {
+  claim never panics
+  claim terminates
+
+  _ = walk.next(name => successors(graph, name))
+}
+
+fn step_iterative_deepening(edit walk: IterativeDeepening<Text>, graph: Graph) {
+  claim never panics
+  claim terminates
+
+  _ = walk.next(name => successors(graph, name))
+}
+
+fn main() {
+  var breadth_first = BreadthFirst<Text>.new(["a"])
+  var depth_first = DepthFirst<Text>.new(["a"])
+  var iterative_deepening = IterativeDeepening<Text>.new(["a"])
+  step_breadth_first(edit breadth_first, Map())
+  step_depth_first(edit depth_first, Map())
+  step_iterative_deepening(edit iterative_deepening, Map())
+}
+END
+
+stet prove
