@@ -106,53 +106,6 @@ pub fn DepthFirst.next_event<N: Key + Copy + Owned, E>(
   }
 
   claim if (old @tree).agrees_with(successors) { @tree.agrees_with(successors) }
-  claim if succeeds and result is none and @tree.is_steady() { @tree.is_closed() }
-
-  // A node is open from its visit to its finish, and the newest open one is the first to finish.
-  claim every id in 0..@tree.size() {
-    if succeeds and result is some(:finish(node)) {
-      @is_open(id) == ((old self).is_open(id) and @tree.node(id) != node)
-    } else {
-      @is_open(id) == ((old self).is_open(id) or id == old @tree.size())
-    }
-  }
-
-  claim if succeeds and result is some(:finish(node)) {
-    @tree.find(node) is some(id)
-      and (old self).is_open(id)
-      and every later in id..@tree.size() { not @is_open(later) }
-  }
-
-  // An edge is a back edge if its target is open.
-  claim if succeeds and result is some(:edge(edge)) {
-    @tree.find(edge.source) is some(source)
-      and @is_open(source)
-      and if @tree.find(edge.target) is some(target) and @is_open(target) { edge.kind is :back }
-  }
-
-  // An edge stops waiting only by being reported, and none is left waiting at the end.
-  claim if succeeds and @tree.is_steady() {
-    every id in 0..@tree.size() {
-      every node: N {
-        if (id == old @tree.size() or (old self).is_waiting(id, node))
-            and not @is_waiting(id, node) {
-          @tree.has_asked(id)
-            and (not @tree.leads(id, node)
-              or result is some(:edge(edge))
-                and edge.source == @tree.node(id)
-                and edge.target == node)
-        }
-      }
-    }
-  }
-
-  claim if succeeds and result is none { @route.is_empty() }
-
-  // A step that yields no node makes progress, so the events can't go on forever.
-  claim if succeeds and result is some(:finish(_)) { @route.size < old @route.size }
-  claim if succeeds and result is some(:edge(_)) {
-    @route.size == old @route.size and work_left(@route) < work_left(old @route)
-  }
 
   // An edge is one that the successor function gave, and has its true kind.
   claim if succeeds and result is some(:edge(edge)) {
@@ -168,11 +121,66 @@ pub fn DepthFirst.next_event<N: Key + Copy + Owned, E>(
   }
 }
 
-// It's inline so that its callers' proofs read its code, and it needn't repeat their claims.
-inline fn DepthFirst.step<N: Key + Copy + Owned, E>(
+// Moves on by one event, for both `next` and `next_event`.
+fn DepthFirst.step<N: Key + Copy + Owned, E>(
   edit self,
   successors: fn(N) -> List<N> fails E,
 ) -> Step<N>? fails E {
+  claim @can_prune() == (succeeds and result is some(:visit(_)))
+  claim if succeeds and result is some(:visit(visit)) {
+    @tree.has_recorded(old @tree, visit)
+  } else {
+    @tree.has_recorded(old @tree, none)
+  }
+
+  claim if (old @tree).agrees_with(successors) { @tree.agrees_with(successors) }
+  claim if succeeds and result is none and @tree.is_steady() { @tree.is_closed() }
+
+  // A node is open from its visit to its finish, and the newest open one is the first to finish.
+  claim every id in 0..@tree.size() {
+    if succeeds and result is some(:finish(finished)) {
+      @is_open(id) == ((old self).is_open(id) and id != finished)
+    } else {
+      @is_open(id) == ((old self).is_open(id) or id == old @tree.size())
+    }
+  }
+
+  claim if succeeds and result is some(:finish(id)) {
+    (old self).is_open(id) and every later in id..@tree.size() { not @is_open(later) }
+  }
+
+  // An edge is a back edge if its target is open.
+  claim if succeeds and result is some(:edge(source, target, kind)) {
+    @is_open(source) and if @tree.find(target) is some(id) and @is_open(id) { kind is :back }
+  }
+
+  // An edge stops waiting only by being reported, and none is left waiting at the end.
+  claim if succeeds and @tree.is_steady() {
+    every id in 0..@tree.size() {
+      every node: N {
+        if (id == old @tree.size() or (old self).is_waiting(id, node))
+            and not @is_waiting(id, node) {
+          @tree.has_asked(id)
+            and (not @tree.leads(id, node)
+              or result is some(:edge(source, target, _)) and source == id and target == node)
+        }
+      }
+    }
+  }
+
+  claim if succeeds and result is none { @route.is_empty() }
+
+  // A step that yields no node makes progress, so `next` can't go on forever.
+  claim if succeeds and result is some(:finish(_)) { @route.size < old @route.size }
+  claim if succeeds and result is some(:edge(_, _, _)) {
+    @route.size == old @route.size and work_left(@route) < work_left(old @route)
+  }
+
+  claim if succeeds and result is some(:edge(source, target, kind)) {
+    kind == kind_of(@tree, source, target)
+      and (not @tree.is_steady() or @tree.leads(source, target))
+  }
+
   @tree.resume()
   if @discovered.take() is some(node) { return :visit(enter(edit @route, edit @tree, node)) }
   edit frame = @route.last() else return :visit(try @enter_next_start())
