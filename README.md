@@ -93,6 +93,8 @@ after any number of steps. There, a path stays within the limit and doesn't go t
   graph's edges, and has as many of them as the node's depth.
 - In a breadth-first or iterative-deepening walk, no other path is shorter.
 - A walk that's over has yielded every node that has a path, unless it's depth first and has a limit.
+  Even then it has yielded the starts, and the successors of each node that it yielded, unless that
+  node was pruned or at the limit.
 
 src/survey.stet proves these of the same graphs, for a walk that's advanced by `next_event` alone:
 
@@ -127,7 +129,7 @@ These are tested with examples, and most of them against plain models on generat
 
 - The order of the starts, nodes and events, which of several shortest paths is given, and that an edge
   is reported as many times as it's listed.
-- Which nodes a depth-first walk with a limit yields.
+- Which route a depth-first walk takes, and so which nodes its limit makes it miss.
 - Successors are asked for only when they're needed, and never for a node that's pruned or at the
   limit. Iterative deepening lets their order change.
 - A walk that's retried after a failure asks about the same node, and then does just what it would have

@@ -28,6 +28,13 @@ spec fn has_edge(search: Search, source: Int, target: Int) -> Bool {
   search.graph.get(source) is some(targets) and targets.has(target)
 }
 
+// Whether the node is a start, or a successor of a yielded one that isn't pruned or at the limit.
+spec fn is_next_to(search: Search, visits: [Visit<Int>], node: Int) -> Bool {
+  search.starts.has(node) or any visit in visits {
+    expands(search, visit.node, visit.depth) and has_edge(search, visit.node, node)
+  }
+}
+
 // Each start, and the target of each edge. A node may be listed more than once.
 spec fn nodes(search: Search) -> [Int] {
   search.starts + search.graph.values().flat_map(targets => targets)
@@ -67,6 +74,9 @@ pub fn explore(
     result.path is not none
   }
 
+  // Even that one has yielded the starts, and gone on from each node that it was free to.
+  claim if result.is_over and is_next_to(search, result.visits, goal) { result.path is not none }
+
   // The walk comes to an end, given more steps than there are starts and edges.
   claim never panics
   claim terminates
@@ -91,6 +101,8 @@ pub fn explore(
     invariant if is_over and is_rival and (strategy != :depth_first or search.limit is none) {
       walk.memory().has(goal)
     }
+
+    invariant if is_over { walk.memory().is_closed() }
 
     if walk.step(search) is some(visit) {
       proof if strategy != :depth_first and is_rival and rival.size <= visit.depth {
