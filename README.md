@@ -20,8 +20,9 @@ fn main() {
 }
 ```
 
-A node can be anything that can be a Map's key: a number, a Text, or a tuple, list, record or variant
-of those. It can't hold a float. demo/main.stet solves two puzzles and orders a build.
+A node can be an integer, a Text, or a tuple, list, optional, record or variant of those. It has to be
+able to be a Map's key, so it can't hold a float or a Set, and to own its data, so it can't hold a
+Str. demo/main.stet solves two puzzles and orders a build.
 
 ## The three walks
 
@@ -46,6 +47,9 @@ breadth-first. Each of its rounds goes over all that it has seen, so a chain of 
 n²/2 steps. The other two take time in proportion to the nodes and edges that they meet. On one
 machine, 5 million nodes with 20 million edges took about 2 seconds by those two, and 5 seconds by
 iterative deepening, which also took 4 seconds on a chain of 20,000.
+
+`path_to` and `cycle_of` take time in proportion to what they return. Each edge from `next_event`
+holds a copy of its source, so if a large node has many edges, make your nodes `Frozen`.
 
 ## Edges and cycles
 
@@ -80,7 +84,8 @@ fn main() {
 }
 ```
 
-The edges of a node that's pruned or at the limit are never seen, so either can hide a cycle.
+The edges of a node that's pruned or at the limit are never seen. So either can hide a cycle, or let a
+node finish before one that it leads to.
 
 ## What's proved
 
@@ -104,7 +109,7 @@ src/survey.stet proves these of the same graphs, for a walk that's advanced by `
 - However far the walk has moved on, `cycle_of` gives each back edge a real cycle from its target to
   its source, with no node twice. It gives no other edge one.
 - Each node that's yielded finishes once, and after the targets of its reported edges, other than back
-  edges. So if there's no back edge, a build can go in the order that the nodes finish.
+  edges. So with no limit, no pruning and no back edge, a build can go in the order that they finish.
 
 It's also proved that each edge has the kind that its definition gives. All of that is for a successor
 function that has no effects, doesn't fail, and always gives a node the same list.
@@ -121,7 +126,8 @@ It says that the package has 7 unproved guards and 1 loop that may not terminate
 prove a package's claims. The guards are five lookups by a node's position, a depth's `+ 1` and a
 round's, and the loop is in `IterativeDeepening.next`. The proofs above rule them all out for Ints. To
 rule them out for your own nodes and successors, put `claim never panics` and `claim terminates` on a
-function of yours that calls `next`. For Text nodes and all three walks, that took half a minute.
+function of yours that calls `next`. Give each kind of walk its own function, since one that calls all
+three may not be proved. test/importer.sh does this for Text nodes, which takes under a minute.
 
 ## What's only tested
 
@@ -135,4 +141,6 @@ These are tested with examples, and most of them against plain models on generat
 - A walk that's retried after a failure asks about the same node, and then does just what it would have
   done, wherever the failure came. `next` and `next_event` can be mixed in any way.
 - `prune` panics when `can_prune` is false. That's checked on every call.
+- The work that a walk does grows no faster than the nodes that it's given and gives back, on seven
+  shapes of graph (test/scaling.py).
 - Nodes other than Ints, in a few examples.
