@@ -1,21 +1,12 @@
 # Notes
 
 ## Open questions
-- **Does "an ordered node type" have to include floats and borrows?** A walk takes any type that can be
-  a Map's key and owns its data. That includes variants and records, which needn't be ordered, but not
-  a float or a Str, and generic callers have to ask for `Key` and not `Ordered`. A NaN isn't equal to
-  itself, so a walk could never tell that it had seen one. Use a Text, or a float's `bits()`, which
-  make 0.0 and -0.0 two nodes. A sorted map would allow floats, but be slower and rule out variants.
-- **Should iterative deepening say so when a node's successors change between rounds?** It doesn't. If
-  0 leads to 1 in one round and nowhere in the next, the walk ends as usual without what lies beyond 1.
-  To notice, it would have to keep each node's successors.
-- **Should a depth-first walk with a limit give each start the whole limit?** It doesn't. With starts 0
-  and 1, a limit of 1 and the chain 0, 1, 2, it reaches 1 from 0, at the limit, and never yields 2. The
-  spec lets it miss a node that has a shorter route, but doesn't speak of several starts.
+- **Does a move have to be able to borrow?** It can't, since the walk keeps it. It can be any type that
+  owns its data, including a float or a Set. Use a Text in place of a Str.
 
 ## Rules that must always hold
 1. No node is yielded twice.
-2. With no limit and no pruning, every node that I can reach is yielded, and no other.
+2. With no limit, no budget and no pruning, every node that I can reach is yielded, and no other.
 3. The path that I get for a yielded node leads there from a start, along edges of my graph.
 4. Without pruning, breadth-first and iterative-deepening walks give me shortest paths, and exactly
    the nodes within my limit.
@@ -27,8 +18,17 @@
    nested millions deep, can.
 8. A walk of a finite graph comes to an end, and no call panics unless I prune at the wrong time.
 9. If my successor function fails and I retry, the walk does just what it would have done.
-10. A path or a cycle costs me time in proportion to its length, and `next` doesn't copy a node for
-    each of its edges.
+10. A path, a route or a cycle costs me time in proportion to its length, and `next` doesn't copy a
+    node for each of its edges.
+11. With a fair estimate or none, a cheapest-first walk gives each node the least cost of any route
+    that doesn't go on from a pruned node. When it's over, it has yielded exactly the nodes that have
+    such a route within my budget.
+12. Whatever the estimate, a route's moves belong to edges of my graph that lead from a start through
+    its nodes and add up to its cost. What I get for a node never changes.
+13. A cheapest-first walk asks for a node's successors at the advance after the one that yielded it,
+    and once, unless I pruned it or the call failed. It asks for a node's estimate at most once.
+14. A cheapest-first walk of a million nodes and four million edges takes seconds, whatever the
+    graph's shape.
 
 ## Other rules
 - Starts and successors are followed in the order that they're listed. One that's repeated is yielded
@@ -39,8 +39,16 @@
 - A node counts as yielded from its `:visit` event, so it has no path yet at its tree edge.
 - A node that's pruned or at the limit still gets its `:finish` event.
 - It's too late to prune once the walk has been advanced, even if that call failed.
-- A limit is from 0 to 2^56, and any other panics. For no limit, leave it out.
+- A limit or a budget is from 0 to 2^56, and any other panics. For none, leave it out.
+- A cost or an estimate is from 0 to 4,294,967,295, and any other panics in the function that gave it.
 - `cycle_of` trusts that a back edge came from its walk, and doesn't check that the graph has it.
 - Pruning a node twice is the same as pruning it once.
 - Iterative deepening yields in the same order as breadth-first. If a node's successors change between
   rounds, it still yields no node twice, but it may miss nodes, and its paths may not be shortest.
+- A cheapest-first walk keeps the cheapest route that it has found to a waiting node, and of equal
+  ones the first. It yields the node with the least cost plus estimate. Ties go to the lower estimate,
+  and then to the route that was found first.
+- A budget is the greatest cost to yield, and estimates don't count toward it. A node that has used
+  all of it is still asked about.
+- A node's estimate is asked for when it's first listed within the budget, which for a start is at the
+  first advance. That answer stands, even if a later advance is given another estimate, or none.
