@@ -33,8 +33,7 @@
 ## Other rules
 - Starts and successors are followed in the order that they're listed. One that's repeated is yielded
   once.
-- A depth-first walk explores from each start in turn. A start that it has already reached keeps the
-  depth and the path that it got then.
+- A depth-first walk explores from each start in turn.
 - A depth-first walk reports a repeated edge each time, so the repeat of a tree edge is a forward one.
 - A node counts as yielded from its `:visit` event, so it has no path yet at its tree edge.
 - A node that's pruned or at the limit still gets its `:finish` event.
@@ -43,8 +42,7 @@
 - A cost or an estimate is from 0 to 4,294,967,295, and any other panics in the function that gave it.
 - `cycle_of` trusts that a back edge came from its walk, and doesn't check that the graph has it.
 - Pruning a node twice is the same as pruning it once.
-- Iterative deepening yields in the same order as breadth-first. If a node's successors change between
-  rounds, it still yields no node twice, but it may miss nodes, and its paths may not be shortest.
+- Iterative deepening yields in the same order as breadth-first.
 - A cheapest-first walk keeps the cheapest route that it has found to a waiting node, and of equal
   ones the first. It yields the node with the least cost plus estimate. Ties go to the lower estimate,
   and then to the route that was found first.

@@ -22,7 +22,8 @@ fn main() {
 
 A node can be an integer, a Text, or a tuple, list, optional, record or variant of those. It has to be
 able to be a Map's key, so it can't hold a float or a Set, and to own its data, so it can't hold a
-Str. demo/main.stet solves two puzzles and orders a build.
+Str. Use a Text, or a float's `bits()`, which make 0.0 and -0.0 two nodes. demo/main.stet solves two
+puzzles and orders a build.
 
 ## The three walks
 
@@ -41,6 +42,12 @@ They all have these calls:
 | `prune()` | Doesn't go on from the node that was just yielded. Its successors may still be reached by other routes. |
 | `can_prune()` | Says whether the walk's last step yielded a node. At any other time, `prune` panics. |
 | `path_to(node)` | Returns the nodes from a start to this one, or none if it hasn't been yielded. |
+
+A start that a depth-first walk has already reached keeps the depth that it got then, and doesn't get
+the whole limit again. With starts 0 and 1, a limit of 1 and the chain 0, 1, 2, it never yields 2.
+
+Iterative deepening doesn't notice if a node's successors change between rounds. It still yields no
+node twice, but it may miss nodes, and its paths may not be shortest.
 
 Every walk remembers each node that it has yielded, so iterative deepening saves no memory over
 breadth-first. Each of its rounds goes over all that it has seen, so a chain of n nodes takes about
