@@ -11,6 +11,7 @@
 pub module
 
 import ./src/breadth_first
+import ./src/cheapest_first
 import ./src/depth_first
 import ./src/iterative_deepening
 import ./src/tree
@@ -36,3 +37,15 @@ pub type Edge<N> = depth_first.Edge<N>
 
 // One of `:tree`, `:back`, `:forward` and `:cross`. A back edge closes a cycle.
 pub type EdgeKind = depth_first.EdgeKind
+
+// Yields the cheapest nodes first, where each edge has a cost, and a move of type M.
+pub type CheapestFirst<N: Key + Copy + Owned, M: Owned> = cheapest_first.CheapestFirst<N, M>
+
+// What a cheapest-first walk's successor function lists: an edge's `target`, `cost` and `move`.
+pub type Step<N, M> = cheapest_first.Step<N, M>
+
+// A whole number from 0 to 4,294,967,295.
+pub type Cost = cheapest_first.Cost
+
+// What `CheapestFirst.next` yields: a `node`, its `depth`, and the total `cost` of its route.
+pub type Arrival<N> = cheapest_first.Arrival<N>

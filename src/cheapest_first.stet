@@ -1,0 +1,76 @@
+import ./frontier { Frontier, Rank, Total, Way }
+import ./tree { Tree }
+
+pub type Cost = Int where 0 <= it <= 4_294_967_295
+
+// An edge, as a successor function lists it.
+pub data Step<N, M> { target: N, cost: Cost, move: M }
+
+// A node that the walk has yielded, with the number of edges on its route, and their total cost.
+pub data Arrival<N> { node: N, depth: Size, cost: Total }
+
+// A walk that yields the cheapest nodes first. It asks for a node's successors at most once.
+pub type CheapestFirst<N: Key + Copy + Owned, M: Owned> {
+  tree: Tree<N>,
+  frontier: Frontier<N>,
+  // The starts, until the first advance offers them to the frontier.
+  starts: List<N>,
+  // How many of the tree's nodes the walk has gone on from. That's all, or all but the newest.
+  expanded: Size,
+}
+
+// Begins a walk. The starts cost 0.
+pub fn CheapestFirst.new(starts: [N]) -> CheapestFirst<N, M> {
+  CheapestFirst { tree: Tree.new(starts, none), frontier: Frontier.new(), starts, expanded: 0 }
+}
+
+// Yields the next node, or none if the walk is over. If `successors` fails then so does this, and
+// the next call asks about the same node again.
+pub fn CheapestFirst.next<N: Key + Copy + Owned, M: Owned, E>(
+  edit self,
+  successors: fn(N) -> List<Step<N, M>> fails E,
+) -> Arrival<N>? fails E {
+  @tree.resume()
+  @offer_starts()
+  if @expanded < @tree.size() {
+    @offer_steps(if @tree.may_expand(@expanded) { successors(@tree.node(@expanded)) } else { [] })
+  }
+
+  node = try @frontier.settle_next()
+  Way { cost, parent } = @frontier.way_to(node)
+  visit = @tree.add(node, parent)
+  Arrival { node: visit.node, depth: visit.depth, cost }
+}
+
+fn CheapestFirst.offer_starts(edit self) {
+  for position, start in @starts {
+    @frontier.offer(start, Way { cost: 0, parent: none }, Rank { round: 0, position })
+  }
+
+  @starts = []
+}
+
+// Goes on from the newest node, whose edges these are.
+fn CheapestFirst.offer_steps(edit self, take steps: List<Step<N, M>>) {
+  parent = @expanded
+  paid = @frontier.way_to(@tree.node(parent)).cost
+  @expanded += 1
+  for position, step in take steps {
+    way = Way { cost: paid + step.cost, parent }
+    @frontier.offer(step.target, way, Rank { round: @expanded, position })
+  }
+}
+
+// Whether the last call of `next` yielded a node, which is when `prune` may be called.
+pub fn CheapestFirst.can_prune(self) -> Bool { @tree.can_prune }
+
+// Keeps the walk from ever asking for the successors of the node that it has just yielded. It may
+// still reach them by other routes.
+pub fn CheapestFirst.prune(edit self) {
+  require @can_prune()
+
+  @tree.prune_newest()
+}
+
+// Returns the nodes from a start to this one, including both, or none if it hasn't been yielded.
+pub fn CheapestFirst.path_to(self, node: N) -> List<N>? { @tree.path_to(node) }

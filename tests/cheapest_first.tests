@@ -1,0 +1,101 @@
+import sim
+import tasks
+import walks { CheapestFirst, Cost, Step }
+
+data Unavailable {}
+
+data Road { source: Text, target: Text, cost: Cost, move: Text }
+
+// Unless it's given, the move from A to B is "ab".
+fn road(source: Str, target: Str, cost: Cost, move: Text? = none) -> Road {
+  Road { source, target, cost, move: move else "{source}{target}".lower_ascii() }
+}
+
+fn town() -> List<Road> {
+  [road("A", "B", 4), road("A", "C", 1), road("C", "B", 2), road("C", "D", 7), road("B", "D", 1)]
+}
+
+// A walk of some roads, and the nodes that it has asked about.
+type Trip {
+  roads: List<Road>,
+  walk: CheapestFirst<Text, Text> = CheapestFirst.new(["A"]),
+  asked: List<Text> = [],
+  is_down: Bool = false,
+}
+
+// Yields a node and its cost, as in "C 1".
+fn Trip.next(edit self) -> Text? {
+  arrival = try @walk.next(node => {
+    @asked.push(node)
+    if @is_down { fail Unavailable {} }
+    leaving = @roads.filter(each => each.source == node)
+    leaving.map(each => Step { target: each.target, cost: each.cost, move: each.move })
+  })
+
+  expect arrival.depth + 1 == @walk.path_to(arrival.node)?.size
+  "{arrival.node} {arrival.cost}"
+}
+
+fn Trip.rest(edit self) -> List<Text> {
+  var found = List<Text>()
+  while @next() is some(arrival) { found.push(arrival) }
+  found
+}
+
+test "a cheap way round beats a dear road, and a node that's only listed has no path" {
+  var trip = Trip { roads: town() }
+  expect trip.next() == "A 0" and trip.asked == []
+  expect trip.next() == "C 1" and trip.asked == ["A"]
+  expect trip.walk.path_to("B") is none
+  expect trip.rest() == ["B 3", "D 4"]
+  expect trip.walk.path_to("D") == ["A", "C", "B", "D"]
+}
+
+test "a pruned node is never asked about, and what lies behind it is reached another way" {
+  var trip = Trip { roads: town() }
+  expect trip.next() == "A 0" and trip.next() == "C 1"
+  trip.walk.prune()
+  expect trip.rest() == ["B 4", "D 5"] and trip.asked == ["A", "B", "D"]
+}
+
+test "a walk carries on from where its successor function failed" {
+  var trip = Trip { roads: town() }
+  expect trip.next() == "A 0" and trip.next() == "C 1"
+  trip.is_down = true
+  expect trip.next() fails Unavailable {}
+  expect not trip.walk.can_prune()
+  trip.is_down = false
+  expect trip.rest() == ["B 3", "D 4"] and trip.asked == ["A", "C", "C", "B", "D"]
+}
+
+test "of equal routes the first is kept, and of equal nodes the one whose route came first" {
+  var trip = Trip {
+    roads: [
+      road("A", "X", 5, "bus"),
+      road("A", "Y", 1, "tram"),
+      road("A", "Y", 1, "bike"),
+      road("A", "Z", 3, "taxi"),
+      road("Y", "X", 2, "foot"),
+    ],
+  }
+
+  expect trip.rest() == ["A 0", "Y 1", "Z 3", "X 3"]
+}
+
+fn is_accepted(cost: Int) -> Bool {
+  sim.allow_panics(1)
+  tasks.isolated(() => {
+    var walk = CheapestFirst<Int, Bool>.new([0])
+    while walk.next(_ => [Step { target: 1, cost, move: true }]) is not none {}
+  }) catch stop {
+    expect stop.reason is :panic
+    return false
+  }
+
+  true
+}
+
+test "a cost is from 0 to 4,294,967,295" {
+  expect is_accepted(0) and is_accepted(4_294_967_295)
+  expect not is_accepted(-1) and not is_accepted(4_294_967_296)
+}
