@@ -49,3 +49,6 @@ pub type Cost = cheapest_first.Cost
 
 // What `CheapestFirst.next` yields: a `node`, its `depth`, and the total `cost` of its route.
 pub type Arrival<N> = cheapest_first.Arrival<N>
+
+// What `CheapestFirst.route_to` returns: its `nodes`, the `moves` between them, and its `cost`.
+pub type Route<N, M> = cheapest_first.Route<N, M>

@@ -1,4 +1,4 @@
-import ./frontier { Frontier, Rank, Total, Way }
+import ./frontier { Frontier, Link, Rank, Total, Way }
 import ./tree { Tree }
 
 pub type Cost = Int where 0 <= it <= 4_294_967_295
@@ -9,10 +9,13 @@ pub data Step<N, M> { target: N, cost: Cost, move: M }
 // A node that the walk has yielded, with the number of edges on its route, and their total cost.
 pub data Arrival<N> { node: N, depth: Size, cost: Total }
 
+// The nodes from a start to a goal, including both, the moves between them, and their total cost.
+pub data Route<N, M> { nodes: List<N>, moves: List<M>, cost: Total }
+
 // A walk that yields the cheapest nodes first. It asks for a node's successors at most once.
 pub type CheapestFirst<N: Key + Copy + Owned, M: Owned> {
   tree: Tree<N>,
-  frontier: Frontier<N>,
+  frontier: Frontier<N, M>,
   // The starts, until the first advance offers them to the frontier.
   starts: List<N>,
   // How many of the tree's nodes the walk has gone on from. That's all, or all but the newest.
@@ -37,14 +40,14 @@ pub fn CheapestFirst.next<N: Key + Copy + Owned, M: Owned, E>(
   }
 
   node = try @frontier.settle_next()
-  Way { cost, parent } = @frontier.way_to(node)
-  visit = @tree.add(node, parent)
-  Arrival { node: visit.node, depth: visit.depth, cost }
+  way = @frontier.way_to(node)
+  visit = @tree.add(node, way.link?.parent)
+  Arrival { node: visit.node, depth: visit.depth, cost: way.cost }
 }
 
 fn CheapestFirst.offer_starts(edit self) {
   for position, start in @starts {
-    @frontier.offer(start, Way { cost: 0, parent: none }, Rank { round: 0, position })
+    @frontier.offer(start, Way { cost: 0, link: none }, Rank { round: 0, position })
   }
 
   @starts = []
@@ -56,7 +59,7 @@ fn CheapestFirst.offer_steps(edit self, take steps: List<Step<N, M>>) {
   paid = @frontier.way_to(@tree.node(parent)).cost
   @expanded += 1
   for position, step in take steps {
-    way = Way { cost: paid + step.cost, parent }
+    way = Way { cost: paid + step.cost, link: Link { parent, move: step.move } }
     @frontier.offer(step.target, way, Rank { round: @expanded, position })
   }
 }
@@ -74,3 +77,13 @@ pub fn CheapestFirst.prune(edit self) {
 
 // Returns the nodes from a start to this one, including both, or none if it hasn't been yielded.
 pub fn CheapestFirst.path_to(self, node: N) -> List<N>? { @tree.path_to(node) }
+
+// Returns the route from a start to this node, or none if it hasn't been yielded.
+pub fn CheapestFirst.route_to<N: Key + Copy + Owned, M: Copy + Owned>(
+  self,
+  node: N,
+) -> Route<N, M>? {
+  nodes = try @path_to(node)
+  moves = nodes.filter_map(stop => @frontier.way_to(stop).link?.move)
+  Route { nodes, moves, cost: @frontier.way_to(node).cost }
+}

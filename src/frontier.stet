@@ -8,28 +8,31 @@ pub type Total = i128
 // When a way was found: how many nodes had been yielded, and where its edge or start was listed.
 pub data Rank { round: Size, position: Size }
 
-// A way to reach a node. A start has no parent.
-pub data Way { cost: Total, parent: Id? }
+// The last edge of a route: the yielded node that it leaves, and its move.
+pub data Link<M> { parent: Id, move: M }
+
+// A way to reach a node. A start has no link.
+pub data Way<M> { cost: Total, link: Link<M>? }
 
 // A node is settled once it has been handed out, and from then on its way never changes.
-type Entry { way: Way, is_settled: Bool = false }
+type Entry<M> { way: Way<M>, is_settled: Bool = false }
 
 // A node's place in the queue. The slot is its position among the entries.
 type Ticket { priority: Total, rank: Rank, slot: Size }
 
-pub type Frontier<N: Key + Copy + Owned> {
-  entries: Map<N, Entry>,
+pub type Frontier<N: Key + Copy + Owned, M: Owned> {
+  entries: Map<N, Entry<M>>,
   // A node gets another ticket for each better way. That one comes out first, so the older ones are
   // left where they are, and skipped when their turn comes.
   queue: Heap<Ticket>,
 }
 
-pub fn Frontier.new() -> Frontier<N> { Frontier { entries: Map(), queue: Heap() } }
+pub fn Frontier.new() -> Frontier<N, M> { Frontier { entries: Map(), queue: Heap() } }
 
-pub fn Frontier.way_to(self, node: N) -> read Way { @entries[node].way }
+pub fn Frontier.way_to(self, node: N) -> read Way<M> { @entries[node].way }
 
 // Keeps this way if the node is new, or is waiting with a dearer one.
-pub fn Frontier.offer(edit self, node: N, take way: Way, rank: Rank) {
+pub fn Frontier.offer(edit self, node: N, take way: Way<M>, rank: Rank) {
   priority = way.cost
   var slot = @entries.size
   if @entries.position(node) is some(known) {

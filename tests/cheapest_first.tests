@@ -1,6 +1,6 @@
 import sim
 import tasks
-import walks { CheapestFirst, Cost, Step }
+import walks { CheapestFirst, Cost, Route, Step }
 
 data Unavailable {}
 
@@ -46,9 +46,12 @@ test "a cheap way round beats a dear road, and a node that's only listed has no 
   var trip = Trip { roads: town() }
   expect trip.next() == "A 0" and trip.asked == []
   expect trip.next() == "C 1" and trip.asked == ["A"]
-  expect trip.walk.path_to("B") is none
+  expect trip.walk.path_to("B") is none and trip.walk.route_to("B") is none
   expect trip.rest() == ["B 3", "D 4"]
   expect trip.walk.path_to("D") == ["A", "C", "B", "D"]
+  expect trip.walk.route_to("D")
+    == Route<Text, Text> { nodes: ["A", "C", "B", "D"], moves: ["ac", "cb", "bd"], cost: 4 }
+  expect trip.walk.route_to("A") == Route<Text, Text> { nodes: ["A"], moves: [], cost: 0 }
 }
 
 test "a pruned node is never asked about, and what lies behind it is reached another way" {
@@ -56,6 +59,7 @@ test "a pruned node is never asked about, and what lies behind it is reached ano
   expect trip.next() == "A 0" and trip.next() == "C 1"
   trip.walk.prune()
   expect trip.rest() == ["B 4", "D 5"] and trip.asked == ["A", "B", "D"]
+  expect trip.walk.route_to("D")?.moves == ["ab", "bd"]
 }
 
 test "a walk carries on from where its successor function failed" {
@@ -80,6 +84,22 @@ test "of equal routes the first is kept, and of equal nodes the one whose route 
   }
 
   expect trip.rest() == ["A 0", "Y 1", "Z 3", "X 3"]
+  expect trip.walk.route_to("X")?.moves == ["tram", "foot"]
+}
+
+data Turn { degrees: F64, crew: Set<Text> }
+
+test "a move needn't be able to be a node" {
+  var walk = CheapestFirst<Int, Turn>.new([0])
+  turn = Turn { degrees: 22.5, crew: Set.of(["Ann"]) }
+  while walk.next(_ => [Step { target: 1, cost: 1, move: turn }]) is not none {}
+  expect walk.route_to(1)?.moves == [turn]
+}
+
+test "a move can be an optional that's none" {
+  var walk = CheapestFirst<Int, Int?>.new([0])
+  while walk.next(_ => [Step { target: 1, cost: 1, move: none }]) is not none {}
+  expect walk.route_to(1)?.moves.size == 1
 }
 
 fn is_accepted(cost: Int) -> Bool {
