@@ -20,11 +20,19 @@ pub type CheapestFirst<N: Key + Copy + Owned, M: Owned> {
   starts: List<N>,
   // How many of the tree's nodes the walk has gone on from. That's all, or all but the newest.
   expanded: Size,
+  budget: Size?,
 }
 
-// Begins a walk. The starts cost 0.
-pub fn CheapestFirst.new(starts: [N]) -> CheapestFirst<N, M> {
-  CheapestFirst { tree: Tree.new(starts, none), frontier: Frontier.new(), starts, expanded: 0 }
+// Begins a walk. The starts cost 0. With a budget, the walk yields only the nodes that cost at most
+// that much.
+pub fn CheapestFirst.new(starts: [N], budget: Size? = none) -> CheapestFirst<N, M> {
+  CheapestFirst {
+    tree: Tree.new(starts, none),
+    frontier: Frontier.new(),
+    starts,
+    expanded: 0,
+    budget,
+  }
 }
 
 // Yields the next node, or none if the walk is over. If `successors` fails then so does this, and
@@ -59,7 +67,9 @@ fn CheapestFirst.offer_steps(edit self, take steps: List<Step<N, M>>) {
   paid = @frontier.way_to(@tree.node(parent)).cost
   @expanded += 1
   for position, step in take steps {
-    way = Way { cost: paid + step.cost, link: Link { parent, move: step.move } }
+    cost = paid + step.cost
+    if @budget is some(budget) and cost > budget { continue }
+    way = Way { cost, link: Link { parent, move: step.move } }
     @frontier.offer(step.target, way, Rank { round: @expanded, position })
   }
 }

@@ -87,6 +87,16 @@ test "of equal routes the first is kept, and of equal nodes the one whose route 
   expect trip.walk.route_to("X")?.moves == ["tram", "foot"]
 }
 
+test "a node that has used the whole budget is still asked about, since an edge may be free" {
+  roads: List<Road> = [road("A", "B", 3), road("B", "C", 0), road("C", "B", 0), road("C", "D", 1)]
+  var trip = Trip { roads, walk: CheapestFirst.new(["A"], budget: 3) }
+  expect trip.rest() == ["A 0", "B 3", "C 3"] and trip.asked == ["A", "B", "C"]
+  expect trip.walk.route_to("D") is none
+
+  trip = Trip { roads, walk: CheapestFirst.new(["A"], budget: 2) }
+  expect trip.rest() == ["A 0"]
+}
+
 data Turn { degrees: F64, crew: Set<Text> }
 
 test "a move needn't be able to be a node" {
@@ -102,10 +112,10 @@ test "a move can be an optional that's none" {
   expect walk.route_to(1)?.moves.size == 1
 }
 
-fn is_accepted(cost: Int) -> Bool {
+fn is_accepted(cost: Int = 0, budget: Int = 0) -> Bool {
   sim.allow_panics(1)
   tasks.isolated(() => {
-    var walk = CheapestFirst<Int, Bool>.new([0])
+    var walk = CheapestFirst<Int, Bool>.new([0], budget)
     while walk.next(_ => [Step { target: 1, cost, move: true }]) is not none {}
   }) catch stop {
     expect stop.reason is :panic
@@ -116,6 +126,11 @@ fn is_accepted(cost: Int) -> Bool {
 }
 
 test "a cost is from 0 to 4,294,967,295" {
-  expect is_accepted(0) and is_accepted(4_294_967_295)
-  expect not is_accepted(-1) and not is_accepted(4_294_967_296)
+  expect is_accepted(cost: 0) and is_accepted(cost: 4_294_967_295)
+  expect not is_accepted(cost: -1) and not is_accepted(cost: 4_294_967_296)
+}
+
+test "a budget is from 0 to 2^56" {
+  expect is_accepted(budget: 0) and is_accepted(budget: 1 << 56)
+  expect not is_accepted(budget: -1) and not is_accepted(budget: (1 << 56) + 1)
 }

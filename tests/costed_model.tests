@@ -8,12 +8,16 @@ pub type Price = Int where 0 <= it < 4
 // An edge's move is its position in the list of roads, so no two edges have the same one.
 pub data Road { source: Node, target: Node, cost: Price }
 
+pub type Budget = Int where 0 <= it < 8
+
 // A graph, and all that a user chooses about a walk of it.
-pub data Journey { roads: List<Road>, roots: List<Node>, pruned: List<Node> }
+pub data Journey { roads: List<Road>, roots: List<Node>, pruned: List<Node>, budget: Budget? }
 
 pub fn Journey.starts(self) -> List<Int> { @roots.map(root => Int(root)) }
 
 pub fn Journey.prunes(self, node: Int) -> Bool { @pruned.any(each => each == node) }
+
+fn Journey.affords(self, cost: Int) -> Bool { cost <= (@budget else cost) }
 
 pub data Trail { nodes: List<Int>, moves: List<Int>, cost: Int }
 
@@ -32,7 +36,7 @@ pub fn Journey.trails(self) -> List<Trail> {
       waiting.push(trail)
     }
 
-    ranked = waiting.sorted_by(trail => trail.cost)
+    ranked = waiting.filter(trail => @affords(trail.cost)).sorted_by(trail => trail.cost)
     best = ranked.first() else return yielded
     waiting.retain(trail => trail.end() != best.end())
     yielded.push(best)
@@ -54,8 +58,8 @@ fn Journey.extensions(self, trail: Trail) -> List<Trail> {
   longer
 }
 
-// The least cost of each node, by routes that don't go on from a pruned node. It's found by
-// relaxing every edge until nothing can change.
+// The least cost of each node within the budget, by routes that don't go on from a pruned node.
+// It's found by relaxing every edge until nothing can change.
 pub fn Journey.least_costs(self) -> Map<Int, Int> {
   var costs = Map.of(@starts(), start => (start, 0))
   for _ in 0..8 {
@@ -67,5 +71,5 @@ pub fn Journey.least_costs(self) -> Map<Int, Int> {
     }
   }
 
-  costs
+  costs.filter((_, cost) => @affords(cost))
 }

@@ -1,7 +1,7 @@
 // Cheapest-first walks of generated graphs, against the plain answers in costed_model.tests.
 import random
 import walks { CheapestFirst, Step }
-import ./costed_model { Journey, Road, Trail }
+import ./costed_model { Budget, Journey, Road, Trail }
 import ./model { Search }
 
 data Unavailable {}
@@ -28,7 +28,8 @@ fn trail_to(walk: Walk, node: Int) -> Trail? {
 // Walks to the end, and checks at each advance what was asked, and which nodes have which routes.
 // The first questions fail wherever `outages` is true, and each is retried.
 fn trails(journey: Journey, outages: [Bool] = []) -> List<Trail> {
-  var walk = Walk.new(journey.starts()), found = List<Trail>()
+  var walk = Walk.new(journey.starts(), journey.budget.map(budget => Size(budget)))
+  var found = List<Trail>()
   var due: Int? = none, questions = 0
   loop {
     for node in 0..8 {
@@ -67,6 +68,7 @@ fn busy_journey(seed: Int) -> Journey {
     }),
     roots: List.filled_by(1 + rng.below(3), _ => rng.below(8)),
     pruned: List.filled_by(rng.below(3), _ => rng.below(8)),
+    budget: Budget.of(rng.below(16)),
   }
 }
 
@@ -89,7 +91,7 @@ test "and so they are on busy graphs" (seed: Int, outages: List<Bool>) {
 
 test "with every cost 1, its nodes and paths are those of breadth-first" (search: Search) {
   roads = search.graph.edges.map(((source, target)) => Road { source, target, cost: 1 })
-  journey = Journey { roads, roots: search.roots, pruned: search.pruned }
+  journey = Journey { roads, roots: search.roots, pruned: search.pruned, budget: none }
   expect trails(journey).map(trail => trail.nodes)
     == Search { ..search, limit: none }.queued_paths()
 }
