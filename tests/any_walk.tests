@@ -1,18 +1,21 @@
-// One interface to the three walks, for the tests of what they have in common.
-import walks { BreadthFirst, DepthFirst, IterativeDeepening, Visit }
+// One interface to the four walks, for the tests of what they have in common.
+import walks { BreadthFirst, CheapestFirst, DepthFirst, IterativeDeepening, Step, Visit }
 
-pub type Strategy = breadth_first | depth_first | iterative_deepening
+pub type Strategy = breadth_first | depth_first | iterative_deepening | cheapest_first
 
 pub type Walk<N: Key + Copy + Owned> =
   | breadth_first(BreadthFirst<N>)
   | depth_first(DepthFirst<N>)
   | iterative_deepening(IterativeDeepening<N>)
+  // Each edge costs 1, so its budget acts as a limit.
+  | cheapest_first(CheapestFirst<N, Bool>)
 
 pub fn Walk.new(strategy: Strategy, starts: [N], limit: Size? = none) -> Walk<N> {
   match strategy {
     :breadth_first => :breadth_first(BreadthFirst.new(starts, limit))
     :depth_first => :depth_first(DepthFirst.new(starts, limit))
     :iterative_deepening => :iterative_deepening(IterativeDeepening.new(starts, limit))
+    :cheapest_first => :cheapest_first(CheapestFirst.new(starts, budget: limit))
   }
 }
 
@@ -24,6 +27,13 @@ pub fn Walk.next<N: Key + Copy + Owned, E>(
     :breadth_first(walk) => walk.next(successors)
     :depth_first(walk) => walk.next(successors)
     :iterative_deepening(walk) => walk.next(successors)
+    :cheapest_first(walk) => {
+      arrival = try walk.next(node => {
+        successors(node).map(target => Step { target, cost: 1, move: true })
+      })
+
+      Visit { node: arrival.node, depth: arrival.depth }
+    }
   }
 }
 
@@ -32,6 +42,7 @@ pub fn Walk.can_prune(self) -> Bool {
     :breadth_first(walk) => walk.can_prune()
     :depth_first(walk) => walk.can_prune()
     :iterative_deepening(walk) => walk.can_prune()
+    :cheapest_first(walk) => walk.can_prune()
   }
 }
 
@@ -40,6 +51,7 @@ pub fn Walk.prune(edit self) {
     :breadth_first(walk) => walk.prune()
     :depth_first(walk) => walk.prune()
     :iterative_deepening(walk) => walk.prune()
+    :cheapest_first(walk) => walk.prune()
   }
 }
 
@@ -48,5 +60,6 @@ pub fn Walk.path_to(self, node: N) -> List<N>? {
     :breadth_first(walk) => walk.path_to(node)
     :depth_first(walk) => walk.path_to(node)
     :iterative_deepening(walk) => walk.path_to(node)
+    :cheapest_first(walk) => walk.path_to(node)
   }
 }
