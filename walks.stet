@@ -13,6 +13,7 @@ pub module
 import ./src/breadth_first
 import ./src/cheapest_first
 import ./src/depth_first
+import ./src/frontier
 import ./src/iterative_deepening
 import ./src/tree
 
@@ -44,8 +45,8 @@ pub type CheapestFirst<N: Key + Copy + Owned, M: Owned> = cheapest_first.Cheapes
 // What a cheapest-first walk's successor function lists: an edge's `target`, `cost` and `move`.
 pub type Step<N, M> = cheapest_first.Step<N, M>
 
-// A whole number from 0 to 4,294,967,295.
-pub type Cost = cheapest_first.Cost
+// An edge's cost, or an estimate: a whole number from 0 to 4,294,967,295.
+pub type Cost = frontier.Cost
 
 // What `CheapestFirst.next` yields: a `node`, its `depth`, and the total `cost` of its route.
 pub type Arrival<N> = cheapest_first.Arrival<N>

@@ -1,7 +1,5 @@
-import ./frontier { Frontier, Link, Rank, Total, Way }
+import ./frontier { Cost, Frontier, Link, Rank, Total, Way }
 import ./tree { Tree }
-
-pub type Cost = Int where 0 <= it <= 4_294_967_295
 
 // An edge, as a successor function lists it.
 pub data Step<N, M> { target: N, cost: Cost, move: M }
@@ -37,14 +35,20 @@ pub fn CheapestFirst.new(starts: [N], budget: Size? = none) -> CheapestFirst<N, 
 
 // Yields the next node, or none if the walk is over. If `successors` fails then so does this, and
 // the next call asks about the same node again.
+//
+// `estimate` guesses what's left to pay from a node, and is asked at most once about each. If it
+// ever drops along an edge by more than that edge costs, routes may not be cheapest, and a budget
+// may miss nodes.
 pub fn CheapestFirst.next<N: Key + Copy + Owned, M: Owned, E>(
   edit self,
   successors: fn(N) -> List<Step<N, M>> fails E,
+  estimate: fn(N) -> Cost = no_estimate,
 ) -> Arrival<N>? fails E {
   @tree.resume()
-  @offer_starts()
+  @offer_starts(estimate)
   if @expanded < @tree.size() {
-    @offer_steps(if @tree.may_expand(@expanded) { successors(@tree.node(@expanded)) } else { [] })
+    steps = if @tree.may_expand(@expanded) { successors(@tree.node(@expanded)) } else { [] }
+    @offer_steps(steps, estimate)
   }
 
   node = try @frontier.settle_next()
@@ -53,16 +57,18 @@ pub fn CheapestFirst.next<N: Key + Copy + Owned, M: Owned, E>(
   Arrival { node: visit.node, depth: visit.depth, cost: way.cost }
 }
 
-fn CheapestFirst.offer_starts(edit self) {
+pub fn no_estimate<N>(_node: N) -> Cost { 0 }
+
+fn CheapestFirst.offer_starts(edit self, estimate: fn(N) -> Cost) {
   for position, start in @starts {
-    @frontier.offer(start, Way { cost: 0, link: none }, Rank { round: 0, position })
+    @frontier.offer(start, Way { cost: 0, link: none }, Rank { round: 0, position }, estimate)
   }
 
   @starts = []
 }
 
 // Goes on from the newest node, whose edges these are.
-fn CheapestFirst.offer_steps(edit self, take steps: List<Step<N, M>>) {
+fn CheapestFirst.offer_steps(edit self, take steps: List<Step<N, M>>, estimate: fn(N) -> Cost) {
   parent = @expanded
   paid = @frontier.way_to(@tree.node(parent)).cost
   @expanded += 1
@@ -70,7 +76,7 @@ fn CheapestFirst.offer_steps(edit self, take steps: List<Step<N, M>>) {
     cost = paid + step.cost
     if @budget is some(budget) and cost > budget { continue }
     way = Way { cost, link: Link { parent, move: step.move } }
-    @frontier.offer(step.target, way, Rank { round: @expanded, position })
+    @frontier.offer(step.target, way, Rank { round: @expanded, position }, estimate)
   }
 }
 

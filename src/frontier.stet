@@ -2,6 +2,9 @@
 
 import ./tree { Id }
 
+// An edge's cost, or an estimate.
+pub type Cost = Int where 0 <= it <= 4_294_967_295
+
 // A route's cost. An Int would overflow on a route of 2^31 of the dearest edges.
 pub type Total = i128
 
@@ -15,10 +18,11 @@ pub data Link<M> { parent: Id, move: M }
 pub data Way<M> { cost: Total, link: Link<M>? }
 
 // A node is settled once it has been handed out, and from then on its way never changes.
-type Entry<M> { way: Way<M>, is_settled: Bool = false }
+type Entry<M> { way: Way<M>, estimate: Cost, is_settled: Bool = false }
 
-// A node's place in the queue. The slot is its position among the entries.
-type Ticket { priority: Total, rank: Rank, slot: Size }
+// A node's place in the queue. Its priority is its cost plus its estimate, and its slot is its
+// position among the entries.
+type Ticket { priority: Total, estimate: Cost, rank: Rank, slot: Size }
 
 pub type Frontier<N: Key + Copy + Owned, M: Owned> {
   entries: Map<N, Entry<M>>,
@@ -31,9 +35,8 @@ pub fn Frontier.new() -> Frontier<N, M> { Frontier { entries: Map(), queue: Heap
 
 pub fn Frontier.way_to(self, node: N) -> read Way<M> { @entries[node].way }
 
-// Keeps this way if the node is new, or is waiting with a dearer one.
-pub fn Frontier.offer(edit self, node: N, take way: Way<M>, rank: Rank) {
-  priority = way.cost
+// Keeps this way if the node is new, or is waiting with a dearer one. Only a new node is estimated.
+pub fn Frontier.offer(edit self, node: N, take way: Way<M>, rank: Rank, estimate: fn(N) -> Cost) {
   var slot = @entries.size
   if @entries.position(node) is some(known) {
     edit entry = @entries.value_at(known)
@@ -41,10 +44,12 @@ pub fn Frontier.offer(edit self, node: N, take way: Way<M>, rank: Rank) {
     entry.way = way
     slot = known
   } else {
-    @entries[node] = Entry { way }
+    @entries[node] = Entry { way, estimate: estimate(node) }
   }
 
-  @queue.push(Ticket { priority, rank, slot }, goes_before)
+  kept = @entries.value_at(slot)
+  priority = kept.way.cost + kept.estimate
+  @queue.push(Ticket { priority, estimate: kept.estimate, rank, slot }, goes_before)
 }
 
 // Settles the waiting node that comes first, and returns it.
@@ -61,6 +66,7 @@ pub fn Frontier.settle_next(edit self) -> N? {
 
 fn goes_before(a: Ticket, b: Ticket) -> Bool {
   if a.priority != b.priority { return a.priority < b.priority }
+  if a.estimate != b.estimate { return a.estimate < b.estimate }
   if a.rank.round != b.rank.round { return a.rank.round < b.rank.round }
   a.rank.position < b.rank.position
 }

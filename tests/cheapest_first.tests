@@ -19,18 +19,22 @@ fn town() -> List<Road> {
 type Trip {
   roads: List<Road>,
   walk: CheapestFirst<Text, Text> = CheapestFirst.new(["A"]),
+  estimates: Map<Text, Cost> = Map(),
   asked: List<Text> = [],
   is_down: Bool = false,
 }
 
 // Yields a node and its cost, as in "C 1".
 fn Trip.next(edit self) -> Text? {
-  arrival = try @walk.next(node => {
-    @asked.push(node)
-    if @is_down { fail Unavailable {} }
-    leaving = @roads.filter(each => each.source == node)
-    leaving.map(each => Step { target: each.target, cost: each.cost, move: each.move })
-  })
+  arrival = try @walk.next(
+    node => {
+      @asked.push(node)
+      if @is_down { fail Unavailable {} }
+      leaving = @roads.filter(each => each.source == node)
+      leaving.map(each => Step { target: each.target, cost: each.cost, move: each.move })
+    },
+    estimate: node => @estimates.get(node) else 0,
+  )
 
   expect arrival.depth + 1 == @walk.path_to(arrival.node)?.size
   "{arrival.node} {arrival.cost}"
@@ -97,6 +101,52 @@ test "a node that has used the whole budget is still asked about, since an edge 
   expect trip.rest() == ["A 0"]
 }
 
+test "with an unfair estimate, a node keeps the route that it was yielded with" {
+  var trip = Trip {
+    roads: [road("S", "A", 1), road("S", "B", 3), road("A", "B", 1), road("B", "G", 1)],
+    walk: CheapestFirst.new(["S"]),
+  }
+
+  trip.estimates["A"] = 10
+  expect trip.rest() == ["S 0", "B 3", "G 4", "A 1"]
+  expect trip.walk.route_to("G")?.moves == ["sb", "bg"]
+}
+
+type Direction = right | up | left | down
+
+fn neighbors(square: (Int, Int)) -> List<Step<(Int, Int), Direction>> {
+  (x, y) = square
+  [
+    Step { target: (x + 1, y), cost: 1, move: :right },
+    Step { target: (x, y + 1), cost: 1, move: :up },
+    Step { target: (x - 1, y), cost: 1, move: :left },
+    Step { target: (x, y - 1), cost: 1, move: :down },
+  ]
+}
+
+test "an estimate aims a walk of an endless grid at its goal" {
+  var aimed = CheapestFirst<(Int, Int), Direction>.new([(0, 0)]), blind = copy aimed
+  for count in 1..=71 {
+    arrival = try aimed.next(neighbors, estimate: ((x, y)) => (x - 30).abs() + (y - 40).abs())
+    expect (arrival.node == (30, 40)) == (count == 71)
+  }
+
+  for count in 1..=9_741 {
+    expect (blind.next(neighbors)?.node == (30, 40)) == (count == 9_741)
+  }
+
+  route = try aimed.route_to((30, 40))
+  expect route.cost == 70
+  expect route.moves == List.filled(30, Direction.right) + List.filled(40, Direction.up)
+  expect blind.route_to((30, 40)) == route
+}
+
+test "a node's first estimate stands, though a later advance is given another" {
+  var walk = CheapestFirst<Int, Bool>.new([1, 2, 3])
+  expect walk.next(_ => [], estimate: node => 10 - node)?.node == 3
+  expect walk.next(_ => [], estimate: node => node)?.node == 2
+}
+
 data Turn { degrees: F64, crew: Set<Text> }
 
 test "a move needn't be able to be a node" {
@@ -112,11 +162,11 @@ test "a move can be an optional that's none" {
   expect walk.route_to(1)?.moves.size == 1
 }
 
-fn is_accepted(cost: Int = 0, budget: Int = 0) -> Bool {
+fn is_accepted(cost: Int = 0, budget: Int = 0, estimate: Int = 0) -> Bool {
   sim.allow_panics(1)
   tasks.isolated(() => {
     var walk = CheapestFirst<Int, Bool>.new([0], budget)
-    while walk.next(_ => [Step { target: 1, cost, move: true }]) is not none {}
+    while walk.next(_ => [Step { target: 1, cost, move: true }], _ => estimate) is not none {}
   }) catch stop {
     expect stop.reason is :panic
     return false
@@ -133,4 +183,9 @@ test "a cost is from 0 to 4,294,967,295" {
 test "a budget is from 0 to 2^56" {
   expect is_accepted(budget: 0) and is_accepted(budget: 1 << 56)
   expect not is_accepted(budget: -1) and not is_accepted(budget: (1 << 56) + 1)
+}
+
+test "an estimate has the same range as a cost" {
+  expect is_accepted(estimate: 0) and is_accepted(estimate: 4_294_967_295)
+  expect not is_accepted(estimate: -1) and not is_accepted(estimate: 4_294_967_296)
 }

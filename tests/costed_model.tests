@@ -10,12 +10,34 @@ pub data Road { source: Node, target: Node, cost: Price }
 
 pub type Budget = Int where 0 <= it < 8
 
+pub type Guess = Int where 0 <= it < 8
+
 // A graph, and all that a user chooses about a walk of it.
-pub data Journey { roads: List<Road>, roots: List<Node>, pruned: List<Node>, budget: Budget? }
+pub data Journey {
+  roads: List<Road>,
+  roots: List<Node>,
+  pruned: List<Node>,
+  budget: Budget?,
+  guesses: List<Guess>,
+}
 
 pub fn Journey.starts(self) -> List<Int> { @roots.map(root => Int(root)) }
 
 pub fn Journey.prunes(self, node: Int) -> Bool { @pruned.any(each => each == node) }
+
+pub fn Journey.estimate(self, node: Int) -> Guess { @guesses.get(node) else 0 }
+
+// The same journey, with its estimates lowered until they're fair.
+pub fn Journey.made_fair(self) -> Journey {
+  var guesses = List.filled_by(8, node => @estimate(node))
+  for _ in 0..8 {
+    for road in @roads {
+      guesses[road.source] = min(Int(guesses[road.source]), road.cost + guesses[road.target])
+    }
+  }
+
+  Journey { ..self, guesses }
+}
 
 fn Journey.affords(self, cost: Int) -> Bool { cost <= (@budget else cost) }
 
@@ -36,7 +58,10 @@ pub fn Journey.trails(self) -> List<Trail> {
       waiting.push(trail)
     }
 
-    ranked = waiting.filter(trail => @affords(trail.cost)).sorted_by(trail => trail.cost)
+    ranked = waiting.filter(trail => @affords(trail.cost)).sorted_by(trail => {
+      (trail.cost + @estimate(trail.end()), @estimate(trail.end()))
+    })
+
     best = ranked.first() else return yielded
     waiting.retain(trail => trail.end() != best.end())
     yielded.push(best)

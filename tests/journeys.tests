@@ -30,19 +30,26 @@ fn trail_to(walk: Walk, node: Int) -> Trail? {
 fn trails(journey: Journey, outages: [Bool] = []) -> List<Trail> {
   var walk = Walk.new(journey.starts(), journey.budget.map(budget => Size(budget)))
   var found = List<Trail>()
-  var due: Int? = none, questions = 0
+  var due: Int? = none, questions = 0, estimated = Set<Int>()
   loop {
     for node in 0..8 {
       expect trail_to(walk, node) == found.first_where(trail => trail.end() == node)
     }
 
-    yielded = walk.next(node => {
-      expect node == due
-      questions += 1
-      if outages.get(questions - 1) == true { fail Unavailable {} }
-      due = none
-      steps(journey, node)
-    }) catch _ {
+    yielded = walk.next(
+      node => {
+        expect node == due
+        questions += 1
+        if outages.get(questions - 1) == true { fail Unavailable {} }
+        due = none
+        steps(journey, node)
+      },
+      estimate: node => {
+        expect not estimated.has(node)
+        estimated.add(node)
+        journey.estimate(node)
+      },
+    ) catch _ {
       expect not walk.can_prune()
       continue
     }
@@ -69,13 +76,17 @@ fn busy_journey(seed: Int) -> Journey {
     roots: List.filled_by(1 + rng.below(3), _ => rng.below(8)),
     pruned: List.filled_by(rng.below(3), _ => rng.below(8)),
     budget: Budget.of(rng.below(16)),
+    guesses: List.filled_by(8, _ => rng.below(8)),
   }
 }
 
 fn check(journey: Journey, outages: [Bool]) {
-  found = trails(journey, outages)
-  expect found == journey.trails()
-  expect Map.of(found, trail => (trail.end(), trail.cost)) == journey.least_costs()
+  expect trails(journey, outages) == journey.trails()
+  for fair in [journey.made_fair(), Journey { ..journey, guesses: [] }] {
+    found = trails(fair, outages)
+    expect found == fair.trails()
+    expect Map.of(found, trail => (trail.end(), trail.cost)) == fair.least_costs()
+  }
 }
 
 test "its order and routes are the model's, whatever fails" (
@@ -91,7 +102,7 @@ test "and so they are on busy graphs" (seed: Int, outages: List<Bool>) {
 
 test "with every cost 1, its nodes and paths are those of breadth-first" (search: Search) {
   roads = search.graph.edges.map(((source, target)) => Road { source, target, cost: 1 })
-  journey = Journey { roads, roots: search.roots, pruned: search.pruned, budget: none }
+  journey = Journey { roads, roots: search.roots, pruned: search.pruned, budget: none, guesses: [] }
   expect trails(journey).map(trail => trail.nodes)
     == Search { ..search, limit: none }.queued_paths()
 }
