@@ -1,5 +1,5 @@
 import ./frontier { Cost, Frontier, Link, Rank, Total, Way }
-import ./tree { Tree }
+import ./tree { Tree, Visit, lineage_follows_parents }
 
 // An edge, as a successor function lists it.
 pub data Step<N, M> { target: N, cost: Cost, move: M }
@@ -19,7 +19,37 @@ pub type CheapestFirst<N: Key + Copy + Owned, M: Owned> {
   // How many of the tree's nodes the walk has gone on from. That's all, or all but the newest.
   expanded: Size,
   budget: Size?,
+  // The edges of each node that the walk has gone on from, by its Id. Only proofs see these.
+  answers: ProofOnly<List<List<Step<N, M>>>>,
 }
+  claim @tree.limit is none and @answers.size == @expanded
+  claim @expanded <= @tree.size() <= @expanded + 1
+  claim if @tree.can_prune { @expanded < @tree.size() }
+  claim @starts.is_empty() or @tree.size() == 0
+  claim every start in @starts { @tree.leads(none, start) }
+
+  // The tree has just the nodes that are settled, and gives them the parents that their ways do.
+  claim every node: N {
+    @tree.has(node) == (@frontier.entry(node) is some(entry) and entry.is_settled)
+  }
+
+  claim every id in 0..@tree.size() {
+    @frontier.entry(@tree.node(id)) is some(entry) and entry.way.link?.parent == @tree.parent(id)
+  }
+
+  // Nothing has been made up.
+  claim @has_real_ways()
+
+  // Nothing within the budget has been dropped.
+  claim every node: N {
+    if @tree.leads(none, node) { @starts.has(node) or @covers(node, 0) }
+  }
+
+  claim every id, answer in @answers {
+    every step in answer { @covers(step.target, @cost_of(@tree.node(id)) + step.cost) }
+  }
+
+  claim if @expanded < @tree.size() { @frontier.waits_behind(@tree.node(@expanded)) }
 
 // Begins a walk. The starts cost 0. With a budget, the walk yields only the nodes that cost at most
 // that much.
@@ -30,6 +60,7 @@ pub fn CheapestFirst.new(starts: [N], budget: Size? = none) -> CheapestFirst<N, 
     starts,
     expanded: 0,
     budget,
+    answers: proof_only([]),
   }
 }
 
@@ -44,6 +75,24 @@ pub fn CheapestFirst.next<N: Key + Copy + Owned, M: Owned, E>(
   successors: fn(N) -> List<Step<N, M>> fails E,
   estimate: fn(N) -> Cost = no_estimate,
 ) -> Arrival<N>? fails E {
+  claim terminates
+  claim @can_prune() == (succeeds and result is not none)
+  claim @keeps(old self)
+  claim if succeeds and result is some(arrival) {
+    @tree.has_added(old @tree, Visit { node: arrival.node, depth: arrival.depth })
+      and arrival.cost == @cost_of(arrival.node)
+  } else {
+    @tree.size() == (old @tree).size()
+  }
+
+  claim if succeeds { @starts.is_empty() and @expanded == (old @tree).size() }
+  claim if succeeds and result is none {
+    every node: N { not @frontier.is_waiting(node) }
+  }
+
+  claim if (old self).agrees_with(successors) { @agrees_with(successors) }
+  claim if (old @frontier).agrees_with(estimate) { @frontier.agrees_with(estimate) }
+
   @tree.resume()
   @offer_starts(estimate)
   if @expanded < @tree.size() {
@@ -51,16 +100,21 @@ pub fn CheapestFirst.next<N: Key + Copy + Owned, M: Owned, E>(
     @offer_steps(steps, estimate)
   }
 
-  node = try @frontier.settle_next()
-  way = @frontier.way_to(node)
-  visit = @tree.add(node, way.link?.parent)
-  Arrival { node: visit.node, depth: visit.depth, cost: way.cost }
+  @yield_cheapest()
 }
 
 pub fn no_estimate<N>(_node: N) -> Cost { 0 }
 
 fn CheapestFirst.offer_starts(edit self, estimate: fn(N) -> Cost) {
+  claim @starts.is_empty() and @frontier.improves_on(old @frontier)
+  claim if (old @frontier).agrees_with(estimate) { @frontier.agrees_with(estimate) }
+
   for position, start in @starts {
+    invariant @frontier.improves_on(old @frontier) and @has_real_ways()
+    invariant @tree.size() == 0 or identical(@frontier, old @frontier)
+    invariant every earlier in 0..position { @covers(@starts[earlier], 0) }
+    invariant if (old @frontier).agrees_with(estimate) { @frontier.agrees_with(estimate) }
+
     @frontier.offer(start, Way { cost: 0, link: none }, Rank { round: 0, position }, estimate)
   }
 
@@ -69,15 +123,50 @@ fn CheapestFirst.offer_starts(edit self, estimate: fn(N) -> Cost) {
 
 // Goes on from the newest node, whose edges these are.
 fn CheapestFirst.offer_steps(edit self, take steps: List<Step<N, M>>, estimate: fn(N) -> Cost) {
+  require @expanded < @tree.size(), not @tree.can_prune
+
+  claim @expanded == old @expanded + 1 and identical(@answers, old @answers + [old steps])
+  claim @frontier.improves_on(old @frontier)
+  claim if (old @frontier).agrees_with(estimate) { @frontier.agrees_with(estimate) }
+
   parent = @expanded
   paid = @frontier.way_to(@tree.node(parent)).cost
   @expanded += 1
+  @answers = proof_only(@answers + [steps])
   for position, step in take steps {
+    invariant @frontier.improves_on(old @frontier) and @has_real_ways()
+    invariant every earlier in (old steps)[..position] {
+      @covers(earlier.target, paid + earlier.cost)
+    }
+
+    invariant if (old @frontier).agrees_with(estimate) { @frontier.agrees_with(estimate) }
+
     cost = paid + step.cost
     if @budget is some(budget) and cost > budget { continue }
     way = Way { cost, link: Link { parent, move: step.move } }
     @frontier.offer(step.target, way, Rank { round: @expanded, position }, estimate)
   }
+}
+
+fn CheapestFirst.yield_cheapest(edit self) -> Arrival<N>? {
+  require @expanded == @tree.size(), @starts.is_empty()
+
+  claim @keeps(old self) and @can_prune() == (result is not none)
+  claim if result is some(arrival) {
+    @tree.has_added(old @tree, Visit { node: arrival.node, depth: arrival.depth })
+      and arrival.cost == @cost_of(arrival.node)
+  } else {
+    @tree.size() == (old @tree).size() and every node: N { not @frontier.is_waiting(node) }
+  }
+
+  claim every node: N {
+    @frontier.entry(node)?.estimate == (old @frontier).entry(node)?.estimate
+  }
+
+  node = try @frontier.settle_next()
+  way = @frontier.way_to(node)
+  visit = @tree.add(node, way.link?.parent)
+  Arrival { node: visit.node, depth: visit.depth, cost: way.cost }
 }
 
 // Whether the last call of `next` yielded a node, which is when `prune` may be called.
@@ -99,7 +188,84 @@ pub fn CheapestFirst.route_to<N: Key + Copy + Owned, M: Copy + Owned>(
   self,
   node: N,
 ) -> Route<N, M>? {
+  claim (result is not none) == @tree.has(node)
+  claim if result is some(route) {
+    route.nodes == @path_to(node)
+      and route.cost == @cost_of(node)
+      and route.moves.size == route.nodes.size - 1
+      and every at, move in route.moves { identical(@link_to(route.nodes[at + 1])?.move, move) }
+  }
+
   nodes = try @path_to(node)
-  moves = nodes.filter_map(stop => @frontier.way_to(stop).link?.move)
+  proof if @tree.find(node) is some(id) { lineage_follows_parents(@tree, id) }
+  moves = nodes[1..].map(stop => {
+    link = @frontier.way_to(stop).link else panic("only a start has no link")
+    link.move
+  })
+
   Route { nodes, moves, cost: @frontier.way_to(node).cost }
+}
+
+// The claims are written in terms of these definitions, which are never compiled.
+
+// The cost of the way that's kept for a node.
+internal spec fn CheapestFirst.cost_of(self, node: N) -> Int {
+  if @frontier.entry(node) is some(entry) { entry.way.cost } else { 0 }
+}
+
+internal spec fn CheapestFirst.link_to(self, node: N) -> Link<M>? {
+  @frontier.entry(node)?.way.link
+}
+
+spec fn CheapestFirst.affords(self, cost: Int) -> Bool {
+  @budget is none or @budget is some(budget) and cost <= budget
+}
+
+// Whether a way is within the budget, and is a start's or ends with an edge that was listed. Its
+// cost is bounded by the edges that it can have, so no total can overflow.
+spec fn CheapestFirst.is_real(self, node: N, way: Way<M>) -> Bool {
+  if not 0 <= way.cost <= @expanded * 4_294_967_295 or not @affords(way.cost) { return false }
+  link = way.link else return way.cost == 0 and @tree.leads(none, node)
+  link.parent < min(@answers.size, @tree.size()) and any step in @answers[link.parent] {
+    step.target == node
+      and identical(step.move, link.move)
+      and way.cost == @cost_of(@tree.node(link.parent)) + step.cost
+  }
+}
+
+spec fn CheapestFirst.has_real_ways(self) -> Bool {
+  every node: N {
+    if @frontier.entry(node) is some(entry) { @is_real(node, entry.way) }
+  }
+}
+
+// Whether the walk has no use for a way of this cost: it's over the budget, the walk has already
+// gone on from the node, or the way that's kept is as cheap.
+spec fn CheapestFirst.covers(self, node: N, cost: Int) -> Bool {
+  not @affords(cost)
+    or (@tree.find(node) is some(id) and id < @expanded)
+    or (@frontier.entry(node) is some(entry) and entry.way.cost <= cost)
+}
+
+// Whether all that the earlier walk had yielded is still here, unchanged.
+spec fn CheapestFirst.keeps(self, earlier: CheapestFirst<N, M>) -> Bool {
+  @budget == earlier.budget and @tree.keeps(earlier.tree) and every node: N {
+    if earlier.tree.has(node) {
+      identical(@frontier.entry(node), earlier.frontier.entry(node))
+    }
+  }
+}
+
+// Whether the answers are those that this function gives. A pruned node counts as having no edges.
+spec fn CheapestFirst.agrees_with<N: Key + Copy + Owned, M: Owned, E>(
+  self,
+  successors: fn(N) -> List<Step<N, M>> fails E,
+) -> Bool {
+  every id, answer in @answers {
+    if id >= @tree.size() or @tree.is_pruned(id) {
+      answer.is_empty()
+    } else {
+      if successors(@tree.node(id)) returns steps { identical(steps, answer) }
+    }
+  }
 }
