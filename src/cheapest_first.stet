@@ -85,9 +85,8 @@ pub fn CheapestFirst.next<N: Key + Copy + Owned, M: Owned, E>(
     @tree.size() == (old @tree).size()
   }
 
-  claim if succeeds { @starts.is_empty() and @expanded == (old @tree).size() }
-  claim if succeeds and result is none {
-    every node: N { not @frontier.is_waiting(node) }
+  claim if succeeds {
+    if result is some(arrival) { @is_at(arrival.node) } else { @is_over() }
   }
 
   claim if (old self).agrees_with(successors) { @agrees_with(successors) }
@@ -177,6 +176,12 @@ pub fn CheapestFirst.can_prune(self) -> Bool { @tree.can_prune }
 pub fn CheapestFirst.prune(edit self) {
   require @can_prune()
 
+  claim @tree.size() == (old @tree).size() and every id in 0..@tree.size() {
+    @tree.node(id) == (old @tree).node(id)
+      and @tree.depth(id) == (old @tree).depth(id)
+      and @tree.is_pruned(id) == (id == @expanded or (old @tree).is_pruned(id))
+  }
+
   @tree.prune_newest()
 }
 
@@ -208,8 +213,29 @@ pub fn CheapestFirst.route_to<N: Key + Copy + Owned, M: Copy + Owned>(
 
 // The claims are written in terms of these definitions, which are never compiled.
 
+// All that the walk remembers, for tour.stet.
+internal spec fn CheapestFirst.memory(self) -> Tree<N> { @tree }
+
+internal spec fn CheapestFirst.ways(self) -> Frontier<N, M> { @frontier }
+
+internal spec fn CheapestFirst.spending_limit(self) -> Size? { @budget }
+
+// Whether the walk has gone on from this node, or passed over it because it was pruned.
+internal spec fn CheapestFirst.has_left(self, node: N) -> Bool {
+  @tree.find(node) is some(id) and id < @expanded
+}
+
+// Whether the walk is paused at this node, which is its newest.
+internal spec fn CheapestFirst.is_at(self, node: N) -> Bool { @tree.find(node) == @expanded }
+
+internal spec fn CheapestFirst.is_over(self) -> Bool {
+  @starts.is_empty()
+    and @expanded == @tree.size()
+    and every node: N { not @frontier.is_waiting(node) }
+}
+
 // The cost of the way that's kept for a node.
-internal spec fn CheapestFirst.cost_of(self, node: N) -> Int {
+internal spec fn CheapestFirst.cost_of(self, node: N) -> Total {
   if @frontier.entry(node) is some(entry) { entry.way.cost } else { 0 }
 }
 
@@ -243,7 +269,7 @@ spec fn CheapestFirst.has_real_ways(self) -> Bool {
 // gone on from the node, or the way that's kept is as cheap.
 spec fn CheapestFirst.covers(self, node: N, cost: Int) -> Bool {
   not @affords(cost)
-    or (@tree.find(node) is some(id) and id < @expanded)
+    or @has_left(node)
     or (@frontier.entry(node) is some(entry) and entry.way.cost <= cost)
 }
 
@@ -257,7 +283,7 @@ spec fn CheapestFirst.keeps(self, earlier: CheapestFirst<N, M>) -> Bool {
 }
 
 // Whether the answers are those that this function gives. A pruned node counts as having no edges.
-spec fn CheapestFirst.agrees_with<N: Key + Copy + Owned, M: Owned, E>(
+internal spec fn CheapestFirst.agrees_with<N: Key + Copy + Owned, M: Owned, E>(
   self,
   successors: fn(N) -> List<Step<N, M>> fails E,
 ) -> Bool {

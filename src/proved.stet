@@ -1,10 +1,14 @@
 // This file is only here for its proofs. It drives each kind of walk as a user would, and states
-// the package's promises in terms of the graph alone. Those about edges are in survey.stet.
-part survey
+// the package's promises in terms of the graph alone. Those about edges are in survey.stet, and
+// those about costs are in tour.stet.
+part survey, tour
 
 import ./frame { work_left }
-import ./tree { Id, Tree, lineage_lists_ancestors }
-import ../walks { BreadthFirst, DepthFirst, Edge, Event, IterativeDeepening, Visit }
+import ./tree { Id, Tree, lineage_follows_parents, lineage_lists_ancestors }
+import ../walks {
+  Arrival, BreadthFirst, CheapestFirst, Cost, DepthFirst, Edge, Event, IterativeDeepening, Route,
+  Step, Visit,
+}
 
 // Any finite graph, and all that a user chooses about a walk of it.
 pub data Search { graph: Map<Int, List<Int>>, starts: List<Int>, limit: Size?, pruned: Set<Int> }

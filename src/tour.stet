@@ -1,0 +1,297 @@
+// What a route finder relies on: a cheapest-first walk's routes, and what they cost.
+part of proved
+
+// Any finite graph with costs and moves, and all that a user chooses about a walk of it.
+pub data Atlas {
+  graph: Map<Int, List<Step<Int, Int>>>,
+  starts: List<Int>,
+  budget: Size?,
+  pruned: Set<Int>,
+  estimates: Map<Int, Cost>,
+}
+
+// A route, with the total that has been paid on reaching each of its nodes.
+pub data Trail { nodes: List<Int>, moves: List<Int>, totals: List<i128> }
+
+pub data Tour {
+  arrivals: List<Arrival<Int>>,
+  is_over: Bool,
+  route: Route<Int, Int>?,
+  // The running totals that show the route to be real.
+  totals: ProofOnly<List<i128>>,
+}
+
+// Whether the moves belong to edges that lead from a start through the nodes, without going on from
+// a pruned one, and whose costs add up to the totals.
+spec fn is_route(atlas: Atlas, stops: [Int], moves: [Int], totals: [i128]) -> Bool {
+  stops.size == moves.size + 1
+    and totals.size == stops.size
+    and atlas.starts.has(stops[0])
+    and totals[0] == 0
+    and every at, move in moves {
+      not atlas.pruned.has(stops[at]) and any step in edges_from(atlas, stops[at]) {
+        step.target == stops[at + 1]
+          and step.move == move
+          and totals[at] + step.cost == totals[at + 1]
+      }
+    }
+}
+
+spec fn is_trail(atlas: Atlas, trail: Trail) -> Bool {
+  is_route(atlas, trail.nodes, trail.moves, trail.totals)
+}
+
+spec fn is_within_budget(atlas: Atlas, cost: Int) -> Bool {
+  atlas.budget is none or atlas.budget is some(budget) and cost <= budget
+}
+
+// Whether the estimate never drops along an edge by more than that edge costs.
+spec fn is_fair(atlas: Atlas) -> Bool {
+  every source: Int {
+    every step in edges_from(atlas, source) {
+      estimate_of(atlas, source) - estimate_of(atlas, step.target) <= step.cost
+    }
+  }
+}
+
+// Each start, and the target of each edge. A node may be listed more than once.
+spec fn places(atlas: Atlas) -> [Int] {
+  atlas.starts + atlas.graph.values().flat_map(steps => steps.map(step => step.target))
+}
+
+// Takes some steps of a walk, and then asks for the route to the goal. The rival is any other route
+// there, and only the claims use it.
+pub fn tour(atlas: Atlas, steps: Size, goal: Int, rival: Trail) -> Tour {
+  spec is_rival = is_trail(atlas, rival) and rival.nodes.last() == goal
+  spec rival_cost = rival.totals.last() else 0
+
+  // No node is yielded twice, or over the budget.
+  claim every later in 0..result.arrivals.size {
+    every earlier in 0..later { result.arrivals[earlier].node != result.arrivals[later].node }
+  }
+
+  claim every arrival in result.arrivals { is_within_budget(atlas, arrival.cost) }
+
+  // Just the nodes that were yielded have routes. However far the walk has moved on, those are
+  // real, and have the depth and the cost that the node came with.
+  claim (result.route is not none) == any arrival in result.arrivals { arrival.node == goal }
+  claim if result.route is some(route) {
+    is_route(atlas, route.nodes, route.moves, result.totals)
+      and route.nodes.last() == goal
+      and result.totals.last() == route.cost
+      and every arrival in result.arrivals {
+        if arrival.node == goal {
+          arrival.depth == route.moves.size and arrival.cost == route.cost
+        }
+      }
+  }
+
+  // With a fair estimate, no route is cheaper, even if the walk was stopped early.
+  claim if is_rival and is_fair(atlas) and result.route is some(route) { route.cost <= rival_cost }
+
+  // A walk that's over has missed nothing within its budget, unless it has one and an unfair
+  // estimate.
+  claim if result.is_over
+      and is_rival
+      and is_within_budget(atlas, rival_cost)
+      and (is_fair(atlas) or atlas.budget is none) {
+    result.route is not none
+  }
+
+  // The walk comes to an end, given more steps than there are starts and edges.
+  claim never panics
+  claim terminates
+  claim result.is_over or result.arrivals.size == steps
+  claim if steps > places(atlas).size { result.is_over }
+
+  var walk = CheapestFirst<Int, Int>.new(atlas.starts, atlas.budget)
+  var arrivals = List<Arrival<Int>>(), is_over = false
+  while arrivals.size < steps and not is_over {
+    decreases (steps - arrivals.size, if is_over { 0 } else { 1 })
+    invariant is_walk_of(walk, atlas)
+    invariant arrivals.size <= steps and arrivals.size == walk.memory().size()
+    invariant every id, arrival in arrivals {
+      walk.memory().node(id) == arrival.node
+        and walk.memory().depth(id) == arrival.depth
+        and walk.cost_of(arrival.node) == arrival.cost
+    }
+
+    invariant if is_rival and is_fair(atlas) { keeps_up_with(walk, rival, arrivals.size) }
+    invariant if is_over { walk.is_over() }
+
+    if advance(edit walk, atlas) is some(arrival) {
+      proof if is_rival and is_fair(atlas) { newest_keeps_up(walk, atlas, rival, arrival.node) }
+      arrivals.push(arrival)
+    } else {
+      is_over = true
+    }
+  }
+
+  proof if is_over
+      and is_rival
+      and is_within_budget(atlas, rival_cost)
+      and (is_fair(atlas) or atlas.budget is none) {
+    trails_are_found(walk, atlas, rival, rival.moves.size)
+  }
+
+  proof tour_is_no_longer(walk, atlas)
+  route = walk.route_to(goal)
+  proof if route is some(found) and walk.memory().find(goal) is some(id) {
+    lineage_is_a_route(walk, atlas, id, found.moves)
+  }
+
+  Tour {
+    arrivals,
+    is_over,
+    route,
+    totals: proof_only(if route is some(found) { totals_of(walk, found.nodes) } else { [] }),
+  }
+}
+
+fn edges_from(atlas: Atlas, node: Int) -> List<Step<Int, Int>> {
+  if atlas.graph.get(node) is some(steps) { steps } else { [] }
+}
+
+fn estimate_of(atlas: Atlas, node: Int) -> Cost { atlas.estimates.get(node) else 0 }
+
+// Yields the next node, and prunes it if the atlas says to.
+fn advance(edit walk: CheapestFirst<Int, Int>, atlas: Atlas) -> Arrival<Int>? {
+  proved require is_walk_of(walk, atlas)
+
+  spec before = (old walk).memory()
+
+  claim never panics
+  claim is_walk_of(walk, atlas)
+  claim every id in 0..before.size() {
+    id < walk.memory().size()
+      and walk.memory().node(id) == before.node(id)
+      and walk.memory().depth(id) == before.depth(id)
+      and walk.cost_of(before.node(id)) == (old walk).cost_of(before.node(id))
+  }
+
+  claim if result is some(arrival) {
+    walk.memory().size() == before.size() + 1
+      and walk.memory().find(arrival.node) == before.size()
+      and walk.memory().depth(before.size()) == arrival.depth
+      and walk.cost_of(arrival.node) == arrival.cost
+      and walk.is_at(arrival.node)
+  } else {
+    walk.memory().size() == before.size() and walk.is_over()
+  }
+
+  arrival = try walk.next(node => edges_from(atlas, node), node => estimate_of(atlas, node))
+  if atlas.pruned.has(arrival.node) { walk.prune() }
+  arrival
+}
+
+// Whether all that the walk has been told came from this atlas.
+spec fn is_walk_of(walk: CheapestFirst<Int, Int>, atlas: Atlas) -> Bool {
+  tree = walk.memory()
+  walk.spending_limit() == atlas.budget
+    and walk.agrees_with(node => edges_from(atlas, node))
+    and walk.ways().agrees_with(node => estimate_of(atlas, node))
+    and (every node: Int { tree.leads(none, node) == atlas.starts.has(node) })
+    and every id in 0..tree.size() { tree.is_pruned(id) == atlas.pruned.has(tree.node(id)) }
+}
+
+spec fn totals_of(walk: CheapestFirst<Int, Int>, stops: [Int]) -> [i128] {
+  stops.map(stop => walk.cost_of(stop))
+}
+
+// Whether none of the first few nodes that were yielded cost more than it does by this trail.
+spec fn keeps_up_with(walk: CheapestFirst<Int, Int>, trail: Trail, count: Int) -> Bool {
+  every at in 0..min(trail.nodes.size, trail.totals.size) {
+    if walk.memory().find(trail.nodes[at]) is some(id) and id < count {
+      walk.cost_of(trail.nodes[at]) <= trail.totals[at]
+    }
+  }
+}
+
+// The heart of the argument. The first node of a trail that the walk hasn't left is waiting at no
+// more than the trail's cost, and from there a fair estimate keeps cost plus estimate from falling.
+// So the newest node, which beat all that were waiting, beats each later node of the trail too.
+proof fn newest_is_ahead(
+  walk: CheapestFirst<Int, Int>,
+  atlas: Atlas,
+  trail: Trail,
+  newest: Int,
+  at: Int,
+) {
+  require is_walk_of(walk, atlas),
+    is_fair(atlas),
+    is_trail(atlas, trail),
+    0 <= at < trail.nodes.size
+  require walk.is_at(newest), keeps_up_with(walk, trail, walk.memory().size() - 1)
+  require is_within_budget(atlas, trail.totals[at])
+  decreases at
+
+  claim walk.has_left(trail.nodes[at])
+    or walk.cost_of(newest) + estimate_of(atlas, newest)
+      <= trail.totals[at] + estimate_of(atlas, trail.nodes[at])
+
+  if at > 0 { newest_is_ahead(walk, atlas, trail, newest, at - 1) }
+}
+
+proof fn newest_keeps_up(walk: CheapestFirst<Int, Int>, atlas: Atlas, trail: Trail, newest: Int) {
+  require is_walk_of(walk, atlas), is_fair(atlas), is_trail(atlas, trail)
+  require walk.is_at(newest), keeps_up_with(walk, trail, walk.memory().size() - 1)
+
+  claim keeps_up_with(walk, trail, walk.memory().size())
+
+  prove every at in 0..trail.nodes.size {
+    if trail.nodes[at] == newest and is_within_budget(atlas, trail.totals[at]) {
+      walk.cost_of(newest) <= trail.totals[at]
+    }
+  } by {
+    newest_is_ahead(walk, atlas, trail, newest, at)
+  }
+}
+
+proof fn trails_are_found(walk: CheapestFirst<Int, Int>, atlas: Atlas, trail: Trail, at: Int) {
+  require is_walk_of(walk, atlas), is_trail(atlas, trail), 0 <= at < trail.nodes.size
+  require walk.is_over(), is_within_budget(atlas, trail.totals[at])
+  require atlas.budget is none or keeps_up_with(walk, trail, walk.memory().size())
+  decreases at
+
+  claim walk.memory().has(trail.nodes[at])
+
+  if at > 0 { trails_are_found(walk, atlas, trail, at - 1) }
+}
+
+proof fn lineage_is_a_route(walk: CheapestFirst<Int, Int>, atlas: Atlas, id: Id, moves: [Int]) {
+  require is_walk_of(walk, atlas), id < walk.memory().size()
+
+  spec stops = walk.memory().lineage(id)
+
+  require moves.size == stops.size - 1
+  require every at, move in moves { walk.link_to(stops[at + 1])?.move == move }
+
+  claim is_route(atlas, stops, moves, totals_of(walk, stops))
+
+  lineage_follows_parents(walk.memory(), id)
+}
+
+proof fn tour_is_no_longer(walk: CheapestFirst<Int, Int>, atlas: Atlas) {
+  require is_walk_of(walk, atlas)
+
+  claim walk.memory().size() <= places(atlas).size
+
+  prove every id in 0..walk.memory().size() { places(atlas).has(walk.memory().node(id)) } by {
+    node = walk.memory().node(id)
+    if walk.link_to(node) is some(link) {
+      target_is_a_place(atlas, walk.memory().node(link.parent), node)
+    }
+  }
+
+  pigeonhole(walk.memory().nodes(), node => node, places(atlas))
+}
+
+proof fn target_is_a_place(atlas: Atlas, source: Int, target: Int) {
+  require any step in edges_from(atlas, source) { step.target == target }
+
+  claim places(atlas).has(target)
+
+  if atlas.graph.position(source) is some(at) {
+    prove atlas.graph.values()[at].map(step => step.target).has(target)
+  }
+}
