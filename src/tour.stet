@@ -148,6 +148,25 @@ pub fn tour(atlas: Atlas, steps: Size, goal: Int, rival: Trail) -> Tour {
   }
 }
 
+pub type TourCall = next | prune | path_to(Int) | route_to(Int)
+
+// Makes any call on a walk that's in any state. The atlas needn't be the one that earlier calls
+// had, and asking about a node that isn't in its graph fails.
+pub fn make_tour_call(edit walk: CheapestFirst<Int, Int>, call: TourCall, atlas: Atlas) {
+  claim never panics
+  claim terminates
+
+  match call {
+    :next => _ = walk.next(
+      node => atlas.graph.get(node) else fail Unavailable {},
+      node => estimate_of(atlas, node),
+    )
+    :prune => if walk.can_prune() { walk.prune() }
+    :path_to(node) => _ = walk.path_to(node)
+    :route_to(node) => _ = walk.route_to(node)
+  }
+}
+
 fn edges_from(atlas: Atlas, node: Int) -> List<Step<Int, Int>> {
   if atlas.graph.get(node) is some(steps) { steps } else { [] }
 }

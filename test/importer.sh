@@ -11,7 +11,7 @@ cd "$scratch/importer"
 stet add "$package" me/walks >/dev/null
 
 cat >src/main.stet <<'END'
-import me/walks { BreadthFirst, DepthFirst, IterativeDeepening }
+import me/walks { BreadthFirst, CheapestFirst, DepthFirst, IterativeDeepening, Step }
 
 type Graph = Map<Text, List<Text>>
 
@@ -38,13 +38,24 @@ fn step_iterative_deepening(edit walk: IterativeDeepening<Text>, graph: Graph) {
   _ = walk.next(name => successors(graph, name))
 }
 
+type Roads = Map<Text, List<Step<Text, F64>>>
+
+fn step_cheapest_first(edit walk: CheapestFirst<Text, F64>, roads: Roads) {
+  claim never panics
+  claim terminates
+
+  _ = walk.next(name => roads.get(name) else [])
+}
+
 fn main() {
   var breadth_first = BreadthFirst<Text>.new(["a"])
   var depth_first = DepthFirst<Text>.new(["a"])
   var iterative_deepening = IterativeDeepening<Text>.new(["a"])
+  var cheapest_first = CheapestFirst<Text, F64>.new(["a"])
   step_breadth_first(edit breadth_first, Map())
   step_depth_first(edit depth_first, Map())
   step_iterative_deepening(edit iterative_deepening, Map())
+  step_cheapest_first(edit cheapest_first, Map())
 }
 END
 
