@@ -1,5 +1,5 @@
 // Each use of the package, on graphs of any size, for test/scaling.py to measure.
-import walks { DepthFirst }
+import walks { CheapestFirst, DepthFirst, Step }
 import ./any_walk { Strategy, Walk }
 
 pub type Shape =
@@ -26,10 +26,10 @@ fn Shape.successors(self, node: Int, size: Size) -> List<Int> {
   targets.filter(target => 0 <= target < size)
 }
 
-pub type Job = nodes(Strategy) | paths(Strategy) | events | cycles
+pub type Job = nodes(Strategy) | paths(Strategy) | events | cycles | routes
 
 pub fn jobs() -> List<Job> {
-  var all: List<Job> = [:events, :cycles]
+  var all: List<Job> = [:events, :cycles, :routes]
   for strategy in Strategy.all { all.extend([:nodes(strategy), :paths(strategy)]) }
   all
 }
@@ -79,6 +79,16 @@ fn Meter.take_events(edit self, wants_cycles: Bool) {
   }
 }
 
+// Each edge's move is a copy of its target, so moves are as large as nodes.
+fn Meter.take_routes(edit self) {
+  var walk = CheapestFirst<Node, Node>.new([@node(0)])
+  while walk.next(node => {
+    @successors(node).map(target => Step { target, cost: target[0] % 7, move: target })
+  }) is some(arrival) {
+    if walk.route_to(arrival.node) is some(route) { @count(route.nodes + route.moves) }
+  }
+}
+
 // Does a job, and returns how much the package was given and gave back.
 pub fn traffic(job: Job, shape: Shape, start: Start, size: Size) -> Int {
   var meter = Meter { shape, start, size }
@@ -87,6 +97,7 @@ pub fn traffic(job: Job, shape: Shape, start: Start, size: Size) -> Int {
     :paths(strategy) => meter.take_nodes(strategy, wants_paths: true)
     :events => meter.take_events(wants_cycles: false)
     :cycles => meter.take_events(wants_cycles: true)
+    :routes => meter.take_routes()
   }
 
   meter.traffic
