@@ -309,8 +309,4 @@ proof fn target_is_a_place(atlas: Atlas, source: Int, target: Int) {
   require any step in edges_from(atlas, source) { step.target == target }
 
   claim places(atlas).has(target)
-
-  if atlas.graph.position(source) is some(at) {
-    prove atlas.graph.values()[at].map(step => step.target).has(target)
-  }
 }
