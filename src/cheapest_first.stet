@@ -164,8 +164,9 @@ fn CheapestFirst.yield_cheapest(edit self) -> Arrival<N>? {
 
   node = try @frontier.settle_next()
   way = @frontier.way_to(node)
-  visit = @tree.add(node, way.link?.parent)
-  Arrival { node: visit.node, depth: visit.depth, cost: way.cost }
+  (cost, parent) = (way.cost, way.link?.parent)
+  visit = @tree.add(node, parent)
+  Arrival { node: visit.node, depth: visit.depth, cost }
 }
 
 // Whether the last call of `next` yielded a node, which is when `prune` may be called.
