@@ -39,14 +39,9 @@
 - A node that's pruned or at the limit still gets its `:finish` event.
 - It's too late to prune once the walk has been advanced, even if that call failed.
 - A limit or a budget is from 0 to 2^56, and any other panics. For none, leave it out.
-- A cost or an estimate is from 0 to 4,294,967,295, and any other panics in the function that gave it.
+- A cost or an estimate that's out of range panics in the function that gave it.
 - `cycle_of` trusts that a back edge came from its walk, and doesn't check that the graph has it.
 - Pruning a node twice is the same as pruning it once.
 - Iterative deepening yields in the same order as breadth-first.
-- A cheapest-first walk keeps the cheapest route that it has found to a waiting node, and of equal
-  ones the first. It yields the node with the least cost plus estimate. Ties go to the lower estimate,
-  and then to the route that was found first.
-- A budget is the greatest cost to yield, and estimates don't count toward it. A node that has used
-  all of it is still asked about.
 - A node's estimate is asked for when it's first listed within the budget, which for a start is at the
   first advance. That answer stands, even if a later advance is given another estimate, or none.

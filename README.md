@@ -25,7 +25,9 @@ able to be a Map's key, so it can't hold a float or a Set, and to own its data, 
 Str. Use a Text, or a float's `bits()`, which make 0.0 and -0.0 two nodes. demo/main.stet solves two
 puzzles and orders a build.
 
-## The three walks
+## The walks
+
+These three count every edge the same. The fourth, [cheapest first](#cheapest-first), gives each a cost.
 
 | Walk | Order | Paths | A limit yields | Asks for a node's successors |
 |-|-|-|-|-|
@@ -94,10 +96,73 @@ fn main() {
 The edges of a node that's pruned or at the limit are never seen. So either can hide a cycle, or let a
 node finish before one that it leads to.
 
+## Cheapest first
+
+`CheapestFirst<Node, Move>` finds the cheapest route to each node, and says which moves to make. Its
+successor function lists a `Step { target, cost, move }` for each edge.
+
+```stet
+import me/walks { CheapestFirst, Step }
+
+fn roads(town: Text) -> List<Step<Text, Text>> {
+  match town {
+    "A" => [Step { target: "B", cost: 4, move: "bus" }, Step { target: "C", cost: 1, move: "tram" }]
+    "B" => [Step { target: "D", cost: 1, move: "ferry" }]
+    "C" => [Step { target: "B", cost: 2, move: "bike" }, Step { target: "D", cost: 7, move: "cab" }]
+    else => []
+  }
+}
+
+fn main() {
+  var walk = CheapestFirst<Text, Text>.new(["A"])
+  while walk.next(roads) is some(arrival) {
+    if arrival.node == "D" { break }
+  }
+
+  if walk.route_to("D") is some(route) {
+    Console.print("{route.moves.join(", ")} for {route.cost}")  // tram, bike, ferry for 4
+  }
+}
+```
+
+A `Cost` is a whole number from 0 to 4,294,967,295. Any other panics, so test one that comes from
+outside with `Cost.of(n)`. A total is an i128, since an Int couldn't hold every one. A move can be of
+any type that owns its data, even one that holds a float or a Set. Edges may share a target, or lead
+back to their source.
+
+It has `prune`, `can_prune` and `path_to` as the other walks do, and these:
+
+| Call | What it does |
+|-|-|
+| `new(starts, budget: n)` | Begins a walk. The starts cost 0. The budget is the greatest cost to yield, from 0 to 2^56, and is optional. There's no depth limit. |
+| `next(successors, estimate: f)` | Yields an `Arrival { node, depth, cost }`, or none when the walk is over. The estimate is optional. If `successors` fails then so does `next`, and you can call it again to retry. |
+| `route_to(node)` | Returns a `Route { nodes, moves, cost }` from a start to this node, or none if it hasn't been yielded. It never changes, and takes time in proportion to its length. |
+
+The walk asks for a node's successors once, at the advance after the one that yielded it, unless you
+pruned it. It asks even if the node has used the whole budget, since a free edge may leave it.
+
+**An estimate** aims the walk at a goal, by guessing what's left to pay from a node. On a grid, that
+might be `walk.next(neighbors, estimate: ((x, y)) => (x - 30).abs() + (y - 40).abs())`. It returns a
+`Cost`, can't fail, and is asked at most once about a node, so pass the same one at each advance.
+Without it, every estimate is 0. Estimates don't count toward the budget.
+
+An estimate is *fair* if it never drops along an edge by more than that edge costs. **With an unfair
+one, routes may not be cheapest, and a budget may miss nodes.** It isn't enough that it never guesses
+too high.
+
+**The order.** A waiting node keeps the cheapest route found to it, and of equal ones the first. The
+next to be yielded has the least cost plus estimate. Ties go to the lower estimate, and then to the node
+whose route was found first. Starts and edges are found in the order listed, the starts before any edge.
+
+The walk remembers each node that was listed within the budget, and keeps a second copy of each that it
+yields. On one machine, a million nodes with four million edges took from 0.5 to 6 seconds, by the
+graph's shape (test/large.stet).
+
 ## What's proved
 
-src/proved.stet proves these for every finite graph of Ints, with any starts, limit and pruned nodes,
-after any number of steps. There, a path stays within the limit and doesn't go through a pruned node.
+src/proved.stet proves these of the first three walks, for every finite graph of Ints, with any starts,
+limit and pruned nodes, after any number of steps. There, a path stays within the limit and doesn't go
+through a pruned node.
 
 - The walk comes to an end.
 - No node is yielded twice.
@@ -118,10 +183,24 @@ src/survey.stet proves these of the same graphs, for a walk that's advanced by `
 - Each node that's yielded finishes once, and after the targets of its reported edges, other than back
   edges. So with no limit, no pruning and no back edge, a build can go in the order that they finish.
 
-It's also proved that each edge has the kind that its definition gives. All of that is for a successor
-function that has no effects, doesn't fail, and always gives a node the same list.
+It's also proved that each edge has the kind that its definition gives.
 
-These hold for Ints even if the successor function fails, or the graph changes between calls:
+src/tour.stet proves these of a cheapest-first walk, for every finite graph whose nodes and moves are
+Ints, with any starts, budget, estimates and pruned nodes, after any number of steps. There, a route
+doesn't go on from a pruned node.
+
+- The walk comes to an end. No node is yielded twice, or at a cost that's over the budget.
+- Each node that was yielded has a route, and no other does. Its moves belong to edges that lead from a
+  start through its nodes, and add up to its cost. It has the cost and the depth that the node came with.
+- With a fair estimate, such as 0 for every node, no other route is cheaper.
+- A walk that's over has yielded every node that has a route within the budget, unless it has both a
+  budget and an unfair estimate.
+
+All of that is for a successor function and an estimate that have no effects, don't fail, and always
+give a node the same answer.
+
+These hold of all four walks, for Ints, even if the successor function fails, or the graph changes
+between calls:
 
 - Every call ends, and none panics, other than `prune` when `can_prune` is false. That includes
   overflowing the stack, but not running out of memory, or what your own function does.
@@ -129,12 +208,13 @@ These hold for Ints even if the successor function fails, or the graph changes b
 
 ### What `stet add` reports
 
-It says that the package has 7 unproved guards and 1 loop that may not terminate, because it doesn't
-prove a package's claims. The guards are five lookups by a node's position, a depth's `+ 1` and a
-round's, and the loop is in `IterativeDeepening.next`. The proofs above rule them all out for Ints. To
-rule them out for your own nodes and successors, put `claim never panics` and `claim terminates` on a
-function of yours that calls `next`. Give each kind of walk its own function, since one that calls all
-three may not be proved. test/importer.sh does this for Text nodes, which takes under a minute.
+It says that the package has 1 call of `panic`, 14 unproved guards and 1 loop that may not terminate,
+because it doesn't prove a package's claims. The `panic` is in `route_to`, the guards are mostly lookups
+of a node and sums of depths or costs, and the loop is in `IterativeDeepening.next`. The proofs above
+rule them all out for Ints. To rule them out for your own nodes and successors, put `claim never panics`
+and `claim terminates` on a function of yours that calls `next`. Give each kind of walk its own function,
+since one that calls several may not be proved. test/importer.sh does this for Text nodes, which takes
+about a minute.
 
 ## What's only tested
 
@@ -142,6 +222,10 @@ These are tested with examples, and most of them against plain models on generat
 
 - The order of the starts, nodes and events, which of several shortest paths is given, and that an edge
   is reported as many times as it's listed.
+- How a cheapest-first walk breaks ties, and so which of several cheapest routes it gives, that a route's
+  nodes and moves never change, and that leaving the estimate out makes it 0.
+- A cheapest-first walk asks for a node's successors at the next advance, and for its estimate at most
+  once. A cost, an estimate or a budget that's out of range panics.
 - Which route a depth-first walk takes, and so which nodes its limit makes it miss.
 - Successors are asked for only when they're needed, and never for a node that's pruned or at the
   limit. Iterative deepening lets their order change.
@@ -149,5 +233,6 @@ These are tested with examples, and most of them against plain models on generat
   done, wherever the failure came. `next` and `next_event` can be mixed in any way.
 - `prune` panics when `can_prune` is false. That's checked on every call.
 - The work that a walk does grows no faster than the nodes that it's given and gives back, on seven
-  shapes of graph (test/scaling.py).
-- Nodes other than Ints, in a few examples.
+  shapes of graph (test/scaling.py). That allows for a cheapest-first walk's queue, which adds a
+  logarithm. That walk also gets through a million nodes, on six shapes (test/large.stet).
+- Nodes and moves other than Ints, in a few examples.
