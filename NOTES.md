@@ -1,8 +1,10 @@
 # Notes
 
 ## Open questions
-- **Does a move have to be able to borrow?** It can't, since the walk keeps it. It can be any type that
-  owns its data, including a float or a Set. Use a Text in place of a Str.
+- **Is it right that a higher budget brings back what a lower one left out?** The ticket speaks only of
+  waiting nodes and of edges that the walk meets from then on. But rules 2 and 11 need the earlier edges
+  too, and rule 13 forbids asking for them again. So a walk now keeps the cheapest way to each node that
+  was listed over its budget. That takes memory and time, even if its budget never changes.
 
 ## Rules that must always hold
 1. No node is yielded twice.
@@ -22,13 +24,18 @@
     node for each of its edges.
 11. With a fair estimate or none, a cheapest-first walk gives each node the least cost of any route
     that doesn't go on from a pruned node. When it's over, it has yielded exactly the nodes that have
-    such a route within my budget.
+    such a route within the budget that's then in force, whatever the budgets before it.
 12. Whatever the estimate, a route's moves belong to edges of my graph that lead from a start through
     its nodes and add up to its cost. What I get for a node never changes.
 13. A cheapest-first walk asks for a node's successors at the advance after the one that yielded it,
     and once, unless I pruned it or the call failed. It asks for a node's estimate at most once.
 14. A cheapest-first walk of a million nodes and four million edges takes seconds, whatever the
-    graph's shape.
+    graph's shape, and even if I change its budget after every node.
+15. No node is yielded at a cost that's over the budget in force at the time.
+16. A new budget is refused exactly if it's below the cost of a node that has been yielded, and then
+    nothing changes.
+17. Changing the budget isn't an advance. It asks me nothing, and I can still prune or retry if I could
+    before.
 
 ## Other rules
 - Starts and successors are followed in the order that they're listed. One that's repeated is yielded
@@ -44,4 +51,6 @@
 - Pruning a node twice is the same as pruning it once.
 - Iterative deepening yields in the same order as breadth-first.
 - A node's estimate is asked for when it's first listed within the budget, which for a start is at the
-  first advance. That answer stands, even if a later advance is given another estimate, or none.
+  first advance. If a higher budget lets it in, that's at the next advance that doesn't fail. That answer
+  stands, even if a later advance is given another estimate, or none.
+- In a tie, a route that was over the budget for a while still counts as found when it was listed.
