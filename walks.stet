@@ -13,8 +13,8 @@ pub module
 import ./src/breadth_first
 import ./src/cheapest_first
 import ./src/depth_first
-import ./src/frontier
 import ./src/iterative_deepening
+import ./src/ticket
 import ./src/tree
 
 // What `next` yields: a `node`, and its `depth`, which is the number of edges on the path to it.
@@ -46,7 +46,7 @@ pub type CheapestFirst<N: Key + Copy + Owned, M: Owned> = cheapest_first.Cheapes
 pub type Step<N, M> = cheapest_first.Step<N, M>
 
 // An edge's cost, or an estimate: a whole number from 0 to 4,294,967,295.
-pub type Cost = frontier.Cost
+pub type Cost = ticket.Cost
 
 // What `CheapestFirst.next` yields: a `node`, its `depth`, and the total `cost` of its route.
 pub type Arrival<N> = cheapest_first.Arrival<N>

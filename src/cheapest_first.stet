@@ -1,4 +1,5 @@
-import ./frontier { Cost, Frontier, Link, Rank, Total, Way }
+import ./frontier { Frontier, Link, Way }
+import ./ticket { Cost, Rank, Total }
 import ./tree { Tree, Visit, lineage_follows_parents }
 
 // An edge, as a successor function lists it.

@@ -1,15 +1,7 @@
 // The nodes that a cheapest-first walk has been told of: the best way to each, and which is next.
 
+import ./ticket { Cost, Rank, Ticket, Total, goes_before }
 import ./tree { Id }
-
-// An edge's cost, or an estimate.
-pub type Cost = Int where 0 <= it <= 4_294_967_295
-
-// A route's cost. An Int would overflow on a route of 2^31 of the dearest edges.
-pub type Total = i128
-
-// When a way was found: how many nodes had been yielded, and where its edge or start was listed.
-pub data Rank { round: Size, position: Size }
 
 // The last edge of a route: the yielded node that it leaves, and its move.
 pub data Link<M> { parent: Id, move: M }
@@ -19,10 +11,6 @@ pub data Way<M> { cost: Total, link: Link<M>? }
 
 // A node is settled once it has been handed out, and from then on its way never changes.
 pub data Entry<M> { way: Way<M>, estimate: Cost, is_settled: Bool = false }
-
-// A node's place in the queue. Its priority is its cost plus its estimate, and its slot is its
-// position among the entries.
-type Ticket { priority: Total, estimate: Cost, rank: Rank, slot: Size }
 
 pub type Frontier<N: Key + Copy + Owned, M: Owned> {
   entries: Map<N, Entry<M>>,
@@ -108,13 +96,6 @@ pub fn Frontier.settle_next(edit self) -> N? {
   }
 
   none
-}
-
-fn goes_before(a: Ticket, b: Ticket) -> Bool {
-  if a.priority != b.priority { return a.priority < b.priority }
-  if a.estimate != b.estimate { return a.estimate < b.estimate }
-  if a.rank.round != b.rank.round { return a.rank.round < b.rank.round }
-  a.rank.position < b.rank.position
 }
 
 // The claims are written in terms of these definitions, which are never compiled.
