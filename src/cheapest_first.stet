@@ -1,5 +1,5 @@
 import ./frontier { Frontier, Link, Way }
-import ./ticket { Cost, Rank, Total }
+import ./ticket { Cost, Rank, Total, is_within }
 import ./tree { Tree, Visit, lineage_follows_parents }
 
 // An edge, as a successor function lists it.
@@ -20,6 +20,8 @@ pub type CheapestFirst<N: Key + Copy + Owned, M: Owned> {
   // How many of the tree's nodes the walk has gone on from. That's all, or all but the newest.
   expanded: Size,
   budget: Size?,
+  // The greatest cost that has been yielded. With an estimate, that needn't be the newest node's.
+  dearest: Total,
   // The edges of each node that the walk has gone on from, by its Id. Only proofs see these.
   answers: ProofOnly<List<List<Step<N, M>>>>,
 }
@@ -61,6 +63,7 @@ pub fn CheapestFirst.new(starts: [N], budget: Size? = none) -> CheapestFirst<N, 
     starts,
     expanded: 0,
     budget,
+    dearest: 0,
     answers: proof_only([]),
   }
 }
@@ -100,6 +103,7 @@ pub fn CheapestFirst.next<N: Key + Copy + Owned, M: Owned, E>(
     @offer_steps(steps, estimate)
   }
 
+  @frontier.admit(@budget, estimate)
   @yield_cheapest()
 }
 
@@ -115,7 +119,8 @@ fn CheapestFirst.offer_starts(edit self, estimate: fn(N) -> Cost) {
     invariant every earlier in 0..position { @covers(@starts[earlier], 0) }
     invariant if (old @frontier).agrees_with(estimate) { @frontier.agrees_with(estimate) }
 
-    @frontier.offer(start, Way { cost: 0, link: none }, Rank { round: 0, position }, estimate)
+    way = Way<M> { cost: 0, link: none }
+    @frontier.offer(start, way, Rank { round: 0, position }, @budget, estimate)
   }
 
   @starts = []
@@ -141,10 +146,8 @@ fn CheapestFirst.offer_steps(edit self, take steps: List<Step<N, M>>, estimate: 
 
     invariant if (old @frontier).agrees_with(estimate) { @frontier.agrees_with(estimate) }
 
-    cost = paid + step.cost
-    if @budget is some(budget) and cost > budget { continue }
-    way = Way { cost, link: Link { parent, move: step.move } }
-    @frontier.offer(step.target, way, Rank { round: @expanded, position }, estimate)
+    way = Way { cost: paid + step.cost, link: Link { parent, move: step.move } }
+    @frontier.offer(step.target, way, Rank { round: @expanded, position }, @budget, estimate)
   }
 }
 
@@ -163,11 +166,23 @@ fn CheapestFirst.yield_cheapest(edit self) -> Arrival<N>? {
     @frontier.entry(node)?.estimate == (old @frontier).entry(node)?.estimate
   }
 
-  node = try @frontier.settle_next()
+  node = try @frontier.settle_next(@budget)
   way = @frontier.way_to(node)
   (cost, parent) = (way.cost, way.link?.parent)
   visit = @tree.add(node, parent)
+  @dearest = max(@dearest, cost)
   Arrival { node: visit.node, depth: visit.depth, cost }
+}
+
+// Gives the walk a new budget, or takes it away, and returns true. If a node has been yielded at a
+// cost that's over it, this changes nothing and returns false.
+//
+// It isn't an advance. A higher budget brings back what a lower one left out, even if the walk was
+// over.
+pub fn CheapestFirst.set_budget(edit self, budget: Size?) -> Bool {
+  if not is_within(@dearest, budget) { return false }
+  @budget = budget
+  true
 }
 
 // Whether the last call of `next` yielded a node, which is when `prune` may be called.

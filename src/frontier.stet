@@ -1,6 +1,7 @@
 // The nodes that a cheapest-first walk has been told of: the best way to each, and which is next.
 
-import ./ticket { Cost, Rank, Ticket, Total, goes_before }
+import ./queue { Queue }
+import ./ticket { Cost, Rank, Ticket, Total, goes_before, is_within }
 import ./tree { Id }
 
 // The last edge of a route: the yielded node that it leaves, and its move.
@@ -9,39 +10,39 @@ pub data Link<M> { parent: Id, move: M }
 // A way to reach a node. A start has no link.
 pub data Way<M> { cost: Total, link: Link<M>? }
 
-// A node is settled once it has been handed out, and from then on its way never changes.
-pub data Entry<M> { way: Way<M>, estimate: Cost, is_settled: Bool = false }
+// A node is settled once it has been handed out, and from then on its way never changes. It has no
+// estimate until its way has been within the budget.
+pub data Entry<M> { way: Way<M>, estimate: Cost? = none, is_settled: Bool = false }
 
 pub type Frontier<N: Key + Copy + Owned, M: Owned> {
   entries: Map<N, Entry<M>>,
   // A node gets another ticket for each better way. That one comes out first, so the older ones are
   // left where they are, and skipped when their turn comes.
-  queue: Heap<Ticket>,
+  queue: Queue,
+  // The tickets of the nodes that have no estimate. They count it as 0, so the cheapest comes
+  // first.
+  deferred: Heap<Ticket>,
 }
-  claim is_heap(@queue.items(), goes_before)
-
-  // No ticket is better than its node's way, and each waiting node has one that's as good.
-  claim every ticket in @queue.items() {
-    ticket.slot < @entries.size and @entries.value_at(ticket.slot).priority() <= ticket.priority
-  }
-
-  claim every slot in 0..@entries.size {
-    entry = @entries.value_at(slot)
-    entry.is_settled or any ticket in @queue.items() {
-      ticket.slot == slot and ticket.priority == entry.priority()
-    }
-  }
+  claim is_heap(@deferred.items(), goes_before)
 
 pub fn Frontier.new() -> Frontier<N, M> {
   claim every node: N { result.entry(node) is none }
 
-  Frontier { entries: Map(), queue: Heap() }
+  Frontier { entries: Map(), queue: Queue.new(), deferred: Heap() }
 }
 
 pub fn Frontier.way_to(self, node: N) -> read Way<M> { @entries[node].way }
 
-// Keeps this way if the node is new, or is waiting with a dearer one. Only a new node is estimated.
-pub fn Frontier.offer(edit self, node: N, take way: Way<M>, rank: Rank, estimate: fn(N) -> Cost) {
+// Keeps this way if the node is new, or is waiting with a dearer one. It's kept even if it's over
+// the budget, since a later one may be higher.
+pub fn Frontier.offer(
+  edit self,
+  node: N,
+  take way: Way<M>,
+  rank: Rank,
+  budget: Size?,
+  estimate: fn(N) -> Cost,
+) {
   claim every other: N {
     other == node or identical(@entry(other), (old self).entry(other))
   }
@@ -62,16 +63,37 @@ pub fn Frontier.offer(edit self, node: N, take way: Way<M>, rank: Rank, estimate
     entry.way = way
     slot = known
   } else {
-    @entries[node] = Entry { way, estimate: estimate(node) }
+    @entries[node] = Entry { way }
   }
 
   kept = @entries.value_at(slot)
-  priority = kept.way.cost + kept.estimate
-  @queue.push(Ticket { priority, estimate: kept.estimate, rank, slot }, goes_before)
+  if kept.estimate is none and not is_within(kept.way.cost, budget) {
+    @deferred.push(Ticket { priority: kept.way.cost, estimate: 0, rank, slot }, goes_before)
+  } else {
+    @enqueue(slot, rank, estimate)
+  }
 }
 
-// Settles the waiting node that comes first, and returns it.
-pub fn Frontier.settle_next(edit self) -> N? {
+// Gives a node a ticket for the way that's kept, and its estimate if it has none yet.
+fn Frontier.enqueue(edit self, slot: Size, rank: Rank, estimate: fn(N) -> Cost) {
+  guess = @entries.value_at(slot).estimate else estimate(@entries.key_at(slot))
+  edit entry = @entries.value_at(slot)
+  entry.estimate = guess
+  @queue.push(Ticket { priority: entry.way.cost + guess, estimate: guess, rank, slot })
+}
+
+// Estimates and queues the nodes that a higher budget has let in.
+pub fn Frontier.admit(edit self, budget: Size?, estimate: fn(N) -> Cost) {
+  while @deferred.peek() is some(ticket) and is_within(ticket.cost(), budget) {
+    @deferred.pop(goes_before)
+    if @entries.value_at(ticket.slot).estimate is none {
+      @enqueue(ticket.slot, ticket.rank, estimate)
+    }
+  }
+}
+
+// Settles the first waiting node that's within the budget, and returns it.
+pub fn Frontier.settle_next(edit self, budget: Size?) -> N? {
   claim terminates
   claim every other: N {
     other == result or identical(@entry(other), (old self).entry(other))
@@ -86,9 +108,7 @@ pub fn Frontier.settle_next(edit self) -> N? {
     every node: N { not @is_waiting(node) }
   }
 
-  while @queue.pop(goes_before) is some(ticket) {
-    decreases @queue.size
-
+  while @queue.pop(budget) is some(ticket) {
     edit entry = @entries.value_at(ticket.slot)
     if entry.is_settled { continue }
     entry.is_settled = true
@@ -100,7 +120,7 @@ pub fn Frontier.settle_next(edit self) -> N? {
 
 // The claims are written in terms of these definitions, which are never compiled.
 
-pub spec fn Entry.priority(self) -> Int { @way.cost + @estimate }
+pub spec fn Entry.priority(self) -> Int { @way.cost + (@estimate else 0) }
 
 pub spec fn Frontier.entry(self, node: N) -> Entry<M>? { @entries.get(node) }
 
@@ -118,7 +138,7 @@ pub spec fn Frontier.waits_behind(self, node: N) -> Bool {
 // Whether the estimates are those that this function gives.
 pub spec fn Frontier.agrees_with(self, estimate: fn(N) -> Cost) -> Bool {
   every node: N {
-    if @entry(node) is some(entry) { entry.estimate == estimate(node) }
+    if @entry(node) is some(entry) { entry.estimate is none or entry.estimate == estimate(node) }
   }
 }
 

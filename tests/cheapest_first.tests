@@ -21,6 +21,7 @@ type Trip {
   walk: CheapestFirst<Text, Text> = CheapestFirst.new(["A"]),
   estimates: Map<Text, Cost> = Map(),
   asked: List<Text> = [],
+  estimated: List<Text> = [],
   is_down: Bool = false,
 }
 
@@ -33,7 +34,10 @@ fn Trip.next(edit self) -> Text? {
       leaving = @roads.filter(each => each.source == node)
       leaving.map(each => Step { target: each.target, cost: each.cost, move: each.move })
     },
-    estimate: node => @estimates.get(node) else 0,
+    estimate: node => {
+      @estimated.push(node)
+      @estimates.get(node) else 0
+    },
   )
 
   expect arrival.depth + 1 == @walk.path_to(arrival.node)?.size
@@ -112,6 +116,102 @@ test "with an unfair estimate, a node keeps the route that it was yielded with" 
   expect trip.walk.route_to("G")?.moves == ["sb", "bg"]
 }
 
+test "a lower budget leaves out the nodes that are over it" {
+  var trip = Trip { roads: town() }
+  expect trip.next() == "A 0" and trip.next() == "C 1"
+  expect trip.walk.set_budget(3)
+  expect trip.rest() == ["B 3"] and trip.asked == ["A", "C", "B"]
+  expect trip.walk.route_to("D") is none
+}
+
+test "a budget is refused just if it's below the cost of a node that was yielded" {
+  var refused = Trip { roads: town() }
+  expect refused.next() == "A 0" and refused.next() == "C 1" and refused.next() == "B 3"
+  var accepted = copy refused
+  expect not refused.walk.set_budget(2)
+  expect refused.rest() == ["D 4"]
+  expect accepted.walk.set_budget(3)
+  expect accepted.rest() == []
+}
+
+test "a budget can be raised before the first advance" {
+  var trip = Trip { roads: town(), walk: CheapestFirst.new(["A"], budget: 0) }
+  expect trip.walk.set_budget(4)
+  expect trip.rest() == ["A 0", "C 1", "B 3", "D 4"]
+}
+
+test "a budget can be taken away" {
+  var trip = Trip {
+    roads: [road("A", "B", 1), road("B", "C", 1), road("C", "D", 5)],
+    walk: CheapestFirst.new(["A"], budget: 2),
+  }
+
+  expect trip.next() == "A 0" and trip.next() == "B 1"
+  expect trip.walk.set_budget(none)
+  expect trip.rest() == ["C 2", "D 7"]
+}
+
+test "a node can still be pruned after a change of budget" {
+  var trip = Trip { roads: town() }
+  expect trip.next() == "A 0" and trip.next() == "C 1"
+  expect trip.walk.set_budget(4)
+  trip.walk.prune()
+  expect trip.rest() == ["B 4"] and trip.asked == ["A", "B"]
+}
+
+test "a failure can still be retried after a change of budget" {
+  var trip = Trip { roads: town() }
+  expect trip.next() == "A 0" and trip.next() == "C 1"
+  trip.is_down = true
+  expect trip.next() fails Unavailable {}
+  expect trip.walk.set_budget(3) and not trip.walk.can_prune()
+  trip.is_down = false
+  expect trip.rest() == ["B 3"] and trip.asked == ["A", "C", "C", "B"]
+}
+
+test "a node that's over a new budget doesn't hide a cheaper one behind it" {
+  var trip = Trip { roads: [road("A", "G", 4), road("A", "P", 6), road("A", "Q", 1)] }
+  trip.estimates["Q"] = 9
+  expect trip.next() == "A 0" and trip.next() == "G 4"
+  expect trip.walk.set_budget(5)
+  expect trip.rest() == ["Q 1"]
+  expect trip.walk.path_to("P") is none and trip.walk.route_to("P") is none
+
+  // G still counts, though a cheaper node has come since.
+  expect not trip.walk.set_budget(3)
+}
+
+test "a higher budget brings back an edge that was over the old one, without asking again" {
+  var trip = Trip {
+    roads: [road("A", "X", 5), road("A", "B", 1), road("B", "X", 9)],
+    walk: CheapestFirst.new(["A"], budget: 2),
+  }
+
+  expect trip.next() == "A 0" and trip.next() == "B 1"
+  expect trip.walk.set_budget(10) and trip.estimated == ["A", "B"]
+  expect trip.rest() == ["X 5"] and trip.walk.route_to("X")?.moves == ["ax"]
+  expect trip.asked == ["A", "B", "X"] and trip.estimated == ["A", "B", "X"]
+}
+
+test "a higher budget lets a walk that was over go on" {
+  var trip = Trip { roads: town() }
+  expect trip.next() == "A 0" and trip.next() == "C 1"
+  expect trip.walk.set_budget(1) and trip.rest() == []
+  expect trip.walk.set_budget(none) and not trip.walk.can_prune()
+  expect trip.rest() == ["B 3", "D 4"] and trip.asked == ["A", "C", "B", "D"]
+}
+
+test "a route that was over the budget for a while keeps its place in a tie" {
+  var trip = Trip {
+    roads: [road("A", "X", 3), road("A", "B", 1), road("B", "Y", 2), road("B", "X", 2)],
+    walk: CheapestFirst.new(["A"], budget: 1),
+  }
+
+  expect trip.next() == "A 0" and trip.next() == "B 1"
+  expect trip.walk.set_budget(3)
+  expect trip.rest() == ["X 3", "Y 3"] and trip.walk.route_to("X")?.moves == ["ax"]
+}
+
 type Direction = right | up | left | down
 
 fn neighbors(square: (Int, Int)) -> List<Step<(Int, Int), Direction>> {
@@ -141,6 +241,19 @@ test "an estimate aims a walk of an endless grid at its goal" {
   expect blind.route_to((30, 40)) == route
 }
 
+test "a budget that's learned at the goal ends a walk of an endless grid" {
+  var walk = CheapestFirst<(Int, Int), Direction>.new([(0, 0)]), count = 0
+  while walk.next(neighbors, ((x, y)) => (x - 30).abs() + (y - 40).abs()) is some(arrival) {
+    count += 1
+    if count == 71 {
+      expect arrival.node == (30, 40) and arrival.cost == 70
+      expect walk.set_budget(70)
+    }
+  }
+
+  expect count == 9_941
+}
+
 test "a node's first estimate stands, though a later advance is given another" {
   var walk = CheapestFirst<Int, Bool>.new([1, 2, 3])
   expect walk.next(_ => [], estimate: node => 10 - node)?.node == 3
@@ -162,11 +275,12 @@ test "a move can be an optional that's none" {
   expect walk.route_to(1)?.moves.size == 1
 }
 
-fn is_accepted(cost: Int = 0, budget: Int = 0, estimate: Int = 0) -> Bool {
+fn is_accepted(cost: Int = 0, budget: Int = 0, estimate: Int = 0, new_budget: Int = 0) -> Bool {
   sim.allow_panics(1)
   tasks.isolated(() => {
     var walk = CheapestFirst<Int, Bool>.new([0], budget)
     while walk.next(_ => [Step { target: 1, cost, move: true }], _ => estimate) is not none {}
+    _ = walk.set_budget(new_budget)
   }) catch stop {
     expect stop.reason is :panic
     return false
@@ -183,6 +297,11 @@ test "a cost is from 0 to 4,294,967,295" {
 test "a budget is from 0 to 2^56" {
   expect is_accepted(budget: 0) and is_accepted(budget: 1 << 56)
   expect not is_accepted(budget: -1) and not is_accepted(budget: (1 << 56) + 1)
+}
+
+test "a new budget has the same range as the first" {
+  expect is_accepted(new_budget: 0) and is_accepted(new_budget: 1 << 56)
+  expect not is_accepted(new_budget: -1) and not is_accepted(new_budget: (1 << 56) + 1)
 }
 
 test "an estimate has the same range as a cost" {
