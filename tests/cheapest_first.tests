@@ -105,6 +105,15 @@ test "a node that has used the whole budget is still asked about, since an edge 
   expect trip.rest() == ["A 0"]
 }
 
+test "a node is estimated when it's first listed within the budget" {
+  var trip = Trip {
+    roads: [road("A", "X", 9), road("A", "Y", 9), road("A", "B", 3), road("A", "Y", 1)],
+    walk: CheapestFirst.new(["A"], budget: 3),
+  }
+
+  expect trip.rest() == ["A 0", "Y 1", "B 3"] and trip.estimated == ["A", "B", "Y"]
+}
+
 test "with an unfair estimate, a node keeps the route that it was yielded with" {
   var trip = Trip {
     roads: [road("S", "A", 1), road("S", "B", 3), road("A", "B", 1), road("B", "G", 1)],

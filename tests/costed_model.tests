@@ -19,6 +19,8 @@ pub data Journey {
   pruned: List<Node>,
   budget: Budget?,
   guesses: List<Guess>,
+  // The new budgets to try before each advance. The walk goes on until they've all been tried.
+  changes: List<List<Budget?>> = [],
 }
 
 pub fn Journey.starts(self) -> List<Int> { @roots.map(root => Int(root)) }
@@ -39,18 +41,40 @@ pub fn Journey.made_fair(self) -> Journey {
   Journey { ..self, guesses }
 }
 
-fn Journey.affords(self, cost: Int) -> Bool { cost <= (@budget else cost) }
+pub fn affords(budget: Budget?, cost: Int) -> Bool { cost <= (budget else cost) }
 
 pub data Trail { nodes: List<Int>, moves: List<Int>, cost: Int }
 
 pub fn Trail.end(self) -> Int { @nodes[@nodes.size - 1] }
 
-// The routes of the nodes that a walk should yield, in order.
-pub fn Journey.trails(self) -> List<Trail> {
+// All that a user learns from a walk.
+pub data Story {
+  // The route of the node that each advance yielded, if any.
+  advances: List<Trail?> = [],
+  // Whether each new budget was accepted, and the one that's in force at the end.
+  verdicts: List<Bool> = [],
+  budget: Budget?,
+  // The advance at which each node's estimate was asked for.
+  estimated: Map<Int, Int> = Map(),
+}
+
+pub fn Story.trails(self) -> List<Trail> { @advances.filter_map(trail => trail) }
+
+// What a walk should do.
+pub fn Journey.story(self) -> Story {
+  var story = Story { budget: @budget }
+
   // The waiting nodes' routes are listed in the order that they were found.
-  var waiting = List<Trail>(), yielded = List<Trail>()
+  var waiting = List<Trail>()
   var found = @starts().map(start => Trail { nodes: [start], moves: [], cost: 0 })
   loop {
+    (advance, yielded) = (story.advances.size, story.trails())
+    for budget in @changes.get(advance) else [] {
+      is_accepted = yielded.all(trail => affords(budget, trail.cost))
+      story.verdicts.push(is_accepted)
+      if is_accepted { story.budget = budget }
+    }
+
     for trail in found {
       if yielded.any(earlier => earlier.end() == trail.end()) { continue }
       if waiting.any(kept => kept.end() == trail.end() and kept.cost <= trail.cost) { continue }
@@ -58,14 +82,19 @@ pub fn Journey.trails(self) -> List<Trail> {
       waiting.push(trail)
     }
 
-    ranked = waiting.filter(trail => @affords(trail.cost)).sorted_by(trail => {
+    ranked = waiting.filter(trail => affords(story.budget, trail.cost)).sorted_by(trail => {
       (trail.cost + @estimate(trail.end()), @estimate(trail.end()))
     })
 
-    best = ranked.first() else return yielded
-    waiting.retain(trail => trail.end() != best.end())
-    yielded.push(best)
-    found = if @prunes(best.end()) { [] } else { @extensions(best) }
+    for trail in ranked { _ = story.estimated.get_or_insert(trail.end(), advance) }
+    story.advances.push(ranked.first())
+    found = []
+    if ranked.first() is some(best) {
+      waiting.retain(trail => trail.end() != best.end())
+      if not @prunes(best.end()) { found = @extensions(best) }
+    } else if advance + 1 >= @changes.size {
+      return story
+    }
   }
 }
 
@@ -83,9 +112,9 @@ fn Journey.extensions(self, trail: Trail) -> List<Trail> {
   longer
 }
 
-// The least cost of each node within the budget, by routes that don't go on from a pruned node.
+// The least cost of each node within a budget, by routes that don't go on from a pruned node.
 // It's found by relaxing every edge until nothing can change.
-pub fn Journey.least_costs(self) -> Map<Int, Int> {
+pub fn Journey.least_costs(self, budget: Budget?) -> Map<Int, Int> {
   var costs = Map.of(@starts(), start => (start, 0))
   for _ in 0..8 {
     for road in @roads {
@@ -96,5 +125,5 @@ pub fn Journey.least_costs(self) -> Map<Int, Int> {
     }
   }
 
-  costs.filter((_, cost) => @affords(cost))
+  costs.filter((_, cost) => affords(budget, cost))
 }

@@ -1,7 +1,7 @@
 // Cheapest-first walks of generated graphs, against the plain answers in costed_model.tests.
 import random
-import walks { CheapestFirst, Step }
-import ./costed_model { Budget, Journey, Road, Trail }
+import walks { Arrival, CheapestFirst, Step }
+import ./costed_model { Budget, Journey, Road, Story, Trail, affords }
 import ./model { Search }
 
 data Unavailable {}
@@ -25,13 +25,36 @@ fn trail_to(walk: Walk, node: Int) -> Trail? {
   Trail { nodes: route.nodes, moves: route.moves, cost: Int(route.cost) }
 }
 
+fn checked_trail(walk: Walk, arrival: Arrival<Int>, budget: Budget?) -> Trail {
+  trail = trail_to(walk, arrival.node) else panic("a node has no route")
+  expect arrival.cost == trail.cost and arrival.depth == trail.moves.size
+  expect affords(budget, trail.cost)
+  trail
+}
+
+// Tries the new budgets that come before the next advance, and returns whether each was accepted.
+fn change_budget(edit walk: Walk, journey: Journey, edit story: Story) -> List<Bool> {
+  var verdicts = List<Bool>()
+  for budget in journey.changes.get(story.advances.size) else [] {
+    could_prune = walk.can_prune()
+    is_accepted = walk.set_budget(budget.map(most => Size(most)))
+    expect walk.can_prune() == could_prune
+    if is_accepted { story.budget = budget }
+    verdicts.push(is_accepted)
+  }
+
+  verdicts
+}
+
 // Walks to the end, and checks at each advance what was asked, and which nodes have which routes.
 // The first questions fail wherever `outages` is true, and each is retried.
-fn trails(journey: Journey, outages: [Bool] = []) -> List<Trail> {
+fn story_of(journey: Journey, outages: [Bool] = []) -> Story {
   var walk = Walk.new(journey.starts(), journey.budget.map(budget => Size(budget)))
-  var found = List<Trail>()
-  var due: Int? = none, questions = 0, estimated = Set<Int>()
+  var story = Story { budget: journey.budget }
+  var due: Int? = none, questions = 0
+  story.verdicts = change_budget(edit walk, journey, edit story)
   loop {
+    found = story.trails()
     for node in 0..8 {
       expect trail_to(walk, node) == found.first_where(trail => trail.end() == node)
     }
@@ -45,25 +68,28 @@ fn trails(journey: Journey, outages: [Bool] = []) -> List<Trail> {
         steps(journey, node)
       },
       estimate: node => {
-        expect not estimated.has(node)
-        estimated.add(node)
+        expect not story.estimated.has(node)
+        story.estimated[node] = story.advances.size
         journey.estimate(node)
       },
     ) catch _ {
       expect not walk.can_prune()
+
+      // Trying the same budgets again ends with the same one in force.
+      _ = change_budget(edit walk, journey, edit story)
       continue
     }
 
     expect due is none and walk.can_prune() == (yielded is not none)
-    arrival = yielded else break
-    trail = trail_to(walk, arrival.node) else panic("a node has no route")
-    expect arrival.cost == trail.cost and arrival.depth == trail.moves.size
-    found.push(trail)
+    story.advances.push(yielded.map(arrival => checked_trail(walk, arrival, story.budget)))
+    if yielded is none and story.advances.size >= journey.changes.size { break }
+    story.verdicts += change_budget(edit walk, journey, edit story)
+    arrival = yielded else continue
     if journey.prunes(arrival.node) { walk.prune() } else { due = arrival.node }
   }
 
   expect walk.next(_ => panic("it asked")) is none
-  found
+  story
 }
 
 // Generated lists are mostly short, so this draws graphs where routes often meet and compete.
@@ -77,19 +103,26 @@ fn busy_journey(seed: Int) -> Journey {
     pruned: List.filled_by(rng.below(3), _ => rng.below(8)),
     budget: Budget.of(rng.below(16)),
     guesses: List.filled_by(8, _ => rng.below(8)),
+    changes: List.filled_by(rng.below(12), _ => {
+      List.filled_by(rng.below(3), _ => Budget.of(rng.below(1 + rng.below(12))))
+    }),
   }
 }
 
 fn check(journey: Journey, outages: [Bool]) {
-  expect trails(journey, outages) == journey.trails()
-  for fair in [journey.made_fair(), Journey { ..journey, guesses: [] }] {
-    found = trails(fair, outages)
-    expect found == fair.trails()
-    expect Map.of(found, trail => (trail.end(), trail.cost)) == fair.least_costs()
+  for changes in [[], journey.changes] {
+    given = Journey { ..journey, changes }
+    expect story_of(given, outages) == given.story()
+    for fair in [given.made_fair(), Journey { ..given, guesses: [] }] {
+      story = story_of(fair, outages)
+      expect story == fair.story()
+      costs = Map.of(story.trails(), trail => (trail.end(), trail.cost))
+      expect costs == fair.least_costs(story.budget)
+    }
   }
 }
 
-test "its order and routes are the model's, whatever fails" (
+test "its order and routes are the model's, whatever fails and whatever budgets are set" (
   journey: Journey,
   outages: List<Bool>,
 ) {
@@ -103,6 +136,6 @@ test "and so they are on busy graphs" (seed: Int, outages: List<Bool>) {
 test "with every cost 1, its nodes and paths are those of breadth-first" (search: Search) {
   roads = search.graph.edges.map(((source, target)) => Road { source, target, cost: 1 })
   journey = Journey { roads, roots: search.roots, pruned: search.pruned, budget: none, guesses: [] }
-  expect trails(journey).map(trail => trail.nodes)
+  expect story_of(journey).trails().map(trail => trail.nodes)
     == Search { ..search, limit: none }.queued_paths()
 }
