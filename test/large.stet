@@ -1,5 +1,6 @@
 // Walks a million nodes cheapest first, in each of the shapes that strain a different part of the
-// walk. Work that grew with the square of the size would take hours.
+// walk, and under each way of changing its budget. Work that grew with the square of the size would
+// take hours.
 import walks { CheapestFirst, Cost, Step }
 
 const size = 1_000_000
@@ -7,9 +8,17 @@ const side = 1_000
 const dearest = 4_294_967_295
 const time_allowed = 60s
 
-type Shape = chain | grid | tangle | fan | bargains | free
+type Shape = chain | grid | tangle | fan | bargains | free | decoys | twins
 
-data Wrong { shape: Shape, what: Text }
+// What the budget is set to after each node.
+type Plan =
+  | unchanged
+  // One that never leaves a node out.
+  | generous
+  // The least that's allowed after every other node, and none after the rest.
+  | seesaw
+
+data Wrong { shape: Shape, plan: Plan, what: Text }
 
 fn step(target: Int, cost: Cost) -> Step<Int, Int> { Step { target, cost, move: target } }
 
@@ -36,40 +45,77 @@ fn Shape.successors(self, node: Int) -> List<Step<Int, Int>> {
       step(edge + 1, if edge == node { 1 } else { (4 - node) * size + scramble(edge) % size })
     })
     :free => List.filled_by(4, edge => step(min(4 * node + edge + 1, size), 0))
+    // The even nodes are free, but their estimates put them behind the odd ones, which aren't. So a
+    // low budget has to pass over all the odd ones, and a high one has to go back to them.
+    // Among twins, the odd ones share just a few costs.
+    :decoys | :twins => List.filled_by(if node == 0 { 4 * size } else { 0 }, edge => {
+      target = 1 + edge % size
+      price = if self is :twins { 1 + target / (size / 2) } else { 1 + scramble(target) / 2 }
+      step(target, if target % 2 == 0 { 0 } else { price })
+    })
   }
 }
 
-fn check(shape: Shape) {
+fn Shape.estimate(self, node: Int) -> Cost {
+  if self is :decoys | :twins and node > 0 and node % 2 == 0 { dearest } else { 0 }
+}
+
+fn check(shape: Shape, plan: Plan) {
   began = Clock.monotonic()
   var walk = CheapestFirst<Int, Int>.new([0]), count = 0, cost: i128 = 0, depth = 0
-  while walk.next(node => shape.successors(node)) is some(arrival) {
-    if arrival.cost < cost {
-      fail Wrong { shape, what: "a cheaper node came after a dearer one" }
+  var budget: Size? = none, priority: i128 = 0
+  loop {
+    yielded = walk.next(node => shape.successors(node), node => shape.estimate(node))
+    if yielded is some(arrival) {
+      if budget is some(most) and arrival.cost > most {
+        fail Wrong { shape, plan, what: "a node was over the budget" }
+      }
+
+      // A node can come ahead of its turn just if a low budget left out those before it.
+      if arrival.cost + shape.estimate(arrival.node) < priority {
+        fail Wrong { shape, plan, what: "a cheaper node came after a dearer one" }
+      }
+
+      if plan is not :seesaw or budget is none {
+        priority = arrival.cost + shape.estimate(arrival.node)
+      }
+
+      count += 1
+      cost = max(cost, arrival.cost)
+      depth = arrival.depth
+    } else if plan is not :seesaw or budget is none {
+      break
     }
 
-    count += 1
-    cost = arrival.cost
-    depth = arrival.depth
+    match plan {
+      :unchanged => continue
+      :generous => budget = Size(cost + dearest)
+      :seesaw => budget = if budget is none { Size(cost) } else { none }
+    }
+
+    if not walk.set_budget(budget) { fail Wrong { shape, plan, what: "a budget was refused" } }
   }
 
-  route = walk.route_to(size) else fail Wrong { shape, what: "the last node has no route" }
-  if count != size + 1 { fail Wrong { shape, what: "it yielded {count} nodes" } }
-  if route.moves != route.nodes[1..] { fail Wrong { shape, what: "the moves are wrong" } }
+  route = walk.route_to(size) else fail Wrong { shape, plan, what: "the last node has no route" }
+  if count != size + 1 { fail Wrong { shape, plan, what: "it yielded {count} nodes" } }
+  if route.moves != route.nodes[1..] { fail Wrong { shape, plan, what: "the moves are wrong" } }
   if shape is :chain {
     if depth != size or route.moves.size != size {
-      fail Wrong { shape, what: "the depth is wrong" }
+      fail Wrong { shape, plan, what: "the depth is wrong" }
     }
 
     if cost != 4_294_967_295_000_000 or route.cost != cost {
-      fail Wrong { shape, what: "the cost is wrong" }
+      fail Wrong { shape, plan, what: "the cost is wrong" }
     }
   }
 
   taken = Clock.monotonic() - began
-  Console.print("{shape}: {taken}")
-  if taken > time_allowed { fail Wrong { shape, what: "it took {taken}" } }
+  Console.print("{shape}, {plan}: {taken}")
+  if taken > time_allowed { fail Wrong { shape, plan, what: "it took {taken}" } }
 }
 
 fn main() {
-  for shape in Shape.all { check(shape) }
+  for shape in Shape.all {
+    for plan in Plan.all { check(shape, plan) }
+  }
 }

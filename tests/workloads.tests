@@ -26,10 +26,10 @@ fn Shape.successors(self, node: Int, size: Size) -> List<Int> {
   targets.filter(target => 0 <= target < size)
 }
 
-pub type Job = nodes(Strategy) | paths(Strategy) | events | cycles | routes
+pub type Job = nodes(Strategy) | paths(Strategy) | events | cycles | routes | budgets
 
 pub fn jobs() -> List<Job> {
-  var all: List<Job> = [:events, :cycles, :routes]
+  var all: List<Job> = [:events, :cycles, :routes, :budgets]
   for strategy in Strategy.all { all.extend([:nodes(strategy), :paths(strategy)]) }
   all
 }
@@ -89,6 +89,30 @@ fn Meter.take_routes(edit self) {
   }
 }
 
+// Changes the budget at every advance, between the least that's allowed and none. The even nodes
+// are free, and their estimates put them behind the odd ones.
+fn Meter.change_budgets(edit self) {
+  var walk = CheapestFirst<Node, Bool>.new([@node(0)]), dearest: Size = 0, is_tight = false
+  size = @size
+  loop {
+    yielded = walk.next(
+      node => @successors(node)
+        .map(target => { Step { target, cost: target[0] % 2 * target[0], move: true } }),
+      estimate: node => if node[0] % 2 == 0 { size } else { 0 },
+    )
+
+    if yielded is some(arrival) {
+      @count([arrival.node])
+      dearest = max(dearest, Size(arrival.cost))
+    } else if not is_tight {
+      return
+    }
+
+    is_tight = not is_tight
+    if not walk.set_budget(if is_tight { dearest } else { none }) { panic("it was refused") }
+  }
+}
+
 // Does a job, and returns how much the package was given and gave back.
 pub fn traffic(job: Job, shape: Shape, start: Start, size: Size) -> Int {
   var meter = Meter { shape, start, size }
@@ -98,6 +122,7 @@ pub fn traffic(job: Job, shape: Shape, start: Start, size: Size) -> Int {
     :events => meter.take_events(wants_cycles: false)
     :cycles => meter.take_events(wants_cycles: true)
     :routes => meter.take_routes()
+    :budgets => meter.change_budgets()
   }
 
   meter.traffic
