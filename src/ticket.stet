@@ -26,3 +26,8 @@ pub fn goes_before(a: Ticket, b: Ticket) -> Bool {
 pub fn is_within(cost: Total, budget: Size?) -> Bool {
   if budget is some(most) { cost <= most } else { true }
 }
+
+// Whether the second doesn't go before the first. No ticket at all counts as the last.
+pub spec fn is_no_later(first: Ticket?, second: Ticket?) -> Bool {
+  second is none or first is some(a) and second is some(b) and not goes_before(b, a)
+}
