@@ -43,7 +43,12 @@ pub type CheapestFirst<N: Key + Copy + Owned, M: Owned> {
   // Nothing has been made up.
   claim @has_real_ways()
 
-  // Nothing within the budget has been dropped.
+  // The budget allows all that has been yielded.
+  claim is_within(@dearest, @budget)
+  claim every id in 0..@tree.size() { @cost_of(@tree.node(id)) <= @dearest }
+  claim @dearest == 0 or any id in 0..@tree.size() { @cost_of(@tree.node(id)) == @dearest }
+
+  // Nothing has been dropped.
   claim every node: N {
     if @tree.leads(none, node) { @starts.has(node) or @covers(node, 0) }
   }
@@ -52,7 +57,7 @@ pub type CheapestFirst<N: Key + Copy + Owned, M: Owned> {
     every step in answer { @covers(step.target, @cost_of(@tree.node(id)) + step.cost) }
   }
 
-  claim if @expanded < @tree.size() { @frontier.waits_behind(@tree.node(@expanded)) }
+  claim if @expanded < @tree.size() { @frontier.waits_behind(@tree.node(@expanded), @dearest) }
 
 // Begins a walk. The starts cost 0. With a budget, the walk yields only the nodes that cost at most
 // that much.
@@ -93,6 +98,11 @@ pub fn CheapestFirst.next<N: Key + Copy + Owned, M: Owned, E>(
     if result is some(arrival) { @is_at(arrival.node) } else { @is_over() }
   }
 
+  claim if succeeds and result is some(arrival) {
+    is_within(arrival.cost, @budget) and @is_ahead(arrival.node)
+  }
+
+  claim if succeeds and (old self).is_over() { result is none }
   claim if (old self).agrees_with(successors) { @agrees_with(successors) }
   claim if (old @frontier).agrees_with(estimate) { @frontier.agrees_with(estimate) }
 
@@ -103,7 +113,7 @@ pub fn CheapestFirst.next<N: Key + Copy + Owned, M: Owned, E>(
     @offer_steps(steps, estimate)
   }
 
-  @frontier.admit(@budget, estimate)
+  @admit(estimate)
   @yield_cheapest()
 }
 
@@ -111,11 +121,12 @@ pub fn no_estimate<N>(_node: N) -> Cost { 0 }
 
 fn CheapestFirst.offer_starts(edit self, estimate: fn(N) -> Cost) {
   claim @starts.is_empty() and @frontier.improves_on(old @frontier)
+  claim if (old @starts).is_empty() { identical(@frontier, old @frontier) }
   claim if (old @frontier).agrees_with(estimate) { @frontier.agrees_with(estimate) }
 
   for position, start in @starts {
     invariant @frontier.improves_on(old @frontier) and @has_real_ways()
-    invariant @tree.size() == 0 or identical(@frontier, old @frontier)
+    invariant position > 0 or identical(@frontier, old @frontier)
     invariant every earlier in 0..position { @covers(@starts[earlier], 0) }
     invariant if (old @frontier).agrees_with(estimate) { @frontier.agrees_with(estimate) }
 
@@ -151,17 +162,30 @@ fn CheapestFirst.offer_steps(edit self, take steps: List<Step<N, M>>, estimate: 
   }
 }
 
+// Lets in the nodes that were listed over an earlier budget, and are within this one.
+fn CheapestFirst.admit(edit self, estimate: fn(N) -> Cost) {
+  require @expanded == @tree.size()
+
+  claim @keeps(old self) and @frontier.has_admitted(@budget)
+  claim if (old @frontier).has_none_within(@budget) { @frontier.has_none_within(@budget) }
+  claim if (old @frontier).agrees_with(estimate) { @frontier.agrees_with(estimate) }
+
+  @frontier.admit(@budget, estimate)
+}
+
 fn CheapestFirst.yield_cheapest(edit self) -> Arrival<N>? {
-  require @expanded == @tree.size(), @starts.is_empty()
+  require @expanded == @tree.size(), @starts.is_empty(), @frontier.has_admitted(@budget)
 
   claim @keeps(old self) and @can_prune() == (result is not none)
   claim if result is some(arrival) {
     @tree.has_added(old @tree, Visit { node: arrival.node, depth: arrival.depth })
       and arrival.cost == @cost_of(arrival.node)
+      and @is_ahead(arrival.node)
   } else {
-    @tree.size() == (old @tree).size() and every node: N { not @frontier.is_waiting(node) }
+    @tree.size() == (old @tree).size() and @frontier.has_none_within(@budget)
   }
 
+  claim if (old @frontier).has_none_within(@budget) { result is none }
   claim every node: N {
     @frontier.entry(node)?.estimate == (old @frontier).entry(node)?.estimate
   }
@@ -180,6 +204,9 @@ fn CheapestFirst.yield_cheapest(edit self) -> Arrival<N>? {
 // It isn't an advance. A higher budget brings back what a lower one left out, even if the walk was
 // over.
 pub fn CheapestFirst.set_budget(edit self, budget: Size?) -> Bool {
+  claim result == every id in 0..@tree.size() { is_within(@cost_of(@tree.node(id)), budget) }
+  claim identical(self, if result { CheapestFirst { ..old self, budget } } else { old self })
+
   if not is_within(@dearest, budget) { return false }
   @budget = budget
   true
@@ -246,9 +273,7 @@ internal spec fn CheapestFirst.has_left(self, node: N) -> Bool {
 internal spec fn CheapestFirst.is_at(self, node: N) -> Bool { @tree.find(node) == @expanded }
 
 internal spec fn CheapestFirst.is_over(self) -> Bool {
-  @starts.is_empty()
-    and @expanded == @tree.size()
-    and every node: N { not @frontier.is_waiting(node) }
+  @starts.is_empty() and @expanded == @tree.size() and @frontier.has_none_within(@budget)
 }
 
 // The cost of the way that's kept for a node.
@@ -260,14 +285,15 @@ internal spec fn CheapestFirst.link_to(self, node: N) -> Link<M>? {
   @frontier.entry(node)?.way.link
 }
 
-spec fn CheapestFirst.affords(self, cost: Int) -> Bool {
-  @budget is none or @budget is some(budget) and cost <= budget
+// Whether no waiting node that's within the budget has a lower cost plus estimate than this one.
+spec fn CheapestFirst.is_ahead(self, node: N) -> Bool {
+  @frontier.waits_behind(node, @budget else i128.max_value())
 }
 
-// Whether a way is within the budget, and is a start's or ends with an edge that was listed. Its
-// cost is bounded by the edges that it can have, so no total can overflow.
+// Whether a way is a start's, or ends with an edge that was listed. Its cost is bounded by the
+// edges that it can have, so no total can overflow.
 spec fn CheapestFirst.is_real(self, node: N, way: Way<M>) -> Bool {
-  if not 0 <= way.cost <= @expanded * 4_294_967_295 or not @affords(way.cost) { return false }
+  if not 0 <= way.cost <= @expanded * 4_294_967_295 { return false }
   link = way.link else return way.cost == 0 and @tree.leads(none, node)
   link.parent < min(@answers.size, @tree.size()) and any step in @answers[link.parent] {
     step.target == node
@@ -282,12 +308,10 @@ spec fn CheapestFirst.has_real_ways(self) -> Bool {
   }
 }
 
-// Whether the walk has no use for a way of this cost: it's over the budget, the walk has already
-// gone on from the node, or the way that's kept is as cheap.
+// Whether the walk has no use for a way of this cost: it has already gone on from the node, or the
+// way that's kept is as cheap.
 spec fn CheapestFirst.covers(self, node: N, cost: Int) -> Bool {
-  not @affords(cost)
-    or @has_left(node)
-    or (@frontier.entry(node) is some(entry) and entry.way.cost <= cost)
+  @has_left(node) or (@frontier.entry(node) is some(entry) and entry.way.cost <= cost)
 }
 
 // Whether all that the earlier walk had yielded is still here, unchanged.

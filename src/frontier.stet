@@ -25,13 +25,45 @@ pub type Frontier<N: Key + Copy + Owned, M: Owned> {
 }
   claim is_heap(@deferred.items(), goes_before)
 
+  // No ticket is better than its node's way, and each waiting node has one that's as good.
+  claim every ticket: Ticket {
+    if @queue.has(ticket) {
+      ticket.slot < @entries.size
+        and @entries.value_at(ticket.slot).estimate == ticket.estimate
+        and @entries.value_at(ticket.slot).way.cost <= ticket.cost()
+    }
+  }
+
+  claim every ticket in @deferred.items() {
+    ticket.slot < @entries.size
+      and ticket.estimate == 0
+      and @entries.value_at(ticket.slot).way.cost <= ticket.cost()
+  }
+
+  claim every slot in 0..@entries.size {
+    entry = @entries.value_at(slot)
+    if entry.estimate is none {
+      not entry.is_settled and entry.way.cost >= 0 and any ticket in @deferred.items() {
+        ticket.slot == slot and ticket.cost() == entry.way.cost
+      }
+    } else {
+      entry.is_settled or any ticket: Ticket {
+        @queue.has(ticket) and ticket.slot == slot and ticket.cost() == entry.way.cost
+      }
+    }
+  }
+
 pub fn Frontier.new() -> Frontier<N, M> {
   claim every node: N { result.entry(node) is none }
 
   Frontier { entries: Map(), queue: Queue.new(), deferred: Heap() }
 }
 
-pub fn Frontier.way_to(self, node: N) -> read Way<M> { @entries[node].way }
+pub fn Frontier.way_to(self, node: N) -> read Way<M> {
+  require @entries.has(node)
+
+  @entries[node].way
+}
 
 // Keeps this way if the node is new, or is waiting with a dearer one. It's kept even if it's over
 // the budget, since a later one may be higher.
@@ -43,17 +75,20 @@ pub fn Frontier.offer(
   budget: Size?,
   estimate: fn(N) -> Cost,
 ) {
+  require way.cost >= 0
+
   claim every other: N {
     other == node or identical(@entry(other), (old self).entry(other))
   }
 
   claim if (old self).entry(node) is some(known) {
     is_better = not known.is_settled and (old way).cost < known.way.cost
-    identical(@entry(node), if is_better { Entry { ..known, way: old way } } else { known })
+    if is_better { @waits_with(node, old way) } else { identical(@entry(node), known) }
   } else {
-    @entry(node) is some(entry) and identical(entry.way, old way) and not entry.is_settled
+    @waits_with(node, old way)
   }
 
+  claim if (old self).entry(node)?.estimate is some(first) { @entry(node)?.estimate == first }
   claim if (old self).agrees_with(estimate) { @agrees_with(estimate) }
 
   var slot = @entries.size
@@ -70,30 +105,58 @@ pub fn Frontier.offer(
   if kept.estimate is none and not is_within(kept.way.cost, budget) {
     @deferred.push(Ticket { priority: kept.way.cost, estimate: 0, rank, slot }, goes_before)
   } else {
-    @enqueue(slot, rank, estimate)
+    @queue.push(issue_ticket(edit @entries, slot, rank, estimate))
   }
 }
 
-// Gives a node a ticket for the way that's kept, and its estimate if it has none yet.
-fn Frontier.enqueue(edit self, slot: Size, rank: Rank, estimate: fn(N) -> Cost) {
-  guess = @entries.value_at(slot).estimate else estimate(@entries.key_at(slot))
-  edit entry = @entries.value_at(slot)
+// Returns a ticket for the way that's kept to a node, which gets its estimate if it has none yet.
+inline fn issue_ticket<N: Key + Copy + Owned, M: Owned>(
+  edit entries: Map<N, Entry<M>>,
+  slot: Size,
+  rank: Rank,
+  estimate: fn(N) -> Cost,
+) -> Ticket {
+  guess = entries.value_at(slot).estimate else estimate(entries.key_at(slot))
+  edit entry = entries.value_at(slot)
   entry.estimate = guess
-  @queue.push(Ticket { priority: entry.way.cost + guess, estimate: guess, rank, slot })
+  Ticket { priority: entry.way.cost + guess, estimate: guess, rank, slot }
 }
 
 // Estimates and queues the nodes that a higher budget has let in.
 pub fn Frontier.admit(edit self, budget: Size?, estimate: fn(N) -> Cost) {
+  claim terminates
+  claim @has_same_ways(old self) and @has_admitted(budget)
+  claim if (old self).agrees_with(estimate) { @agrees_with(estimate) }
+
   while @deferred.peek() is some(ticket) and is_within(ticket.cost(), budget) {
+    decreases @deferred.size
+    invariant @has_same_ways(old self)
+    invariant if (old self).agrees_with(estimate) { @agrees_with(estimate) }
+
     @deferred.pop(goes_before)
     if @entries.value_at(ticket.slot).estimate is none {
-      @enqueue(ticket.slot, ticket.rank, estimate)
+      @queue.push(issue_ticket(edit @entries, ticket.slot, ticket.rank, estimate))
     }
   }
 }
 
+// Whether `admit` has nothing to do.
+pub fn Frontier.has_admitted(self, budget: Size?) -> Bool {
+  claim if result {
+    every slot in 0..@entries.size {
+      entry = @entries.value_at(slot)
+      entry.estimate is not none or not is_within(entry.way.cost, budget)
+    }
+  }
+
+  cheapest = @deferred.peek() else return true
+  not is_within(cheapest.cost(), budget)
+}
+
 // Settles the first waiting node that's within the budget, and returns it.
 pub fn Frontier.settle_next(edit self, budget: Size?) -> N? {
+  require @has_admitted(budget)
+
   claim terminates
   claim every other: N {
     other == result or identical(@entry(other), (old self).entry(other))
@@ -103,12 +166,15 @@ pub fn Frontier.settle_next(edit self, budget: Size?) -> N? {
     (old self).entry(node) is some(entry)
       and not entry.is_settled
       and identical(@entry(node), Entry { ..entry, is_settled: true })
-      and @waits_behind(node)
+      and is_within(entry.way.cost, budget)
+      and @waits_behind(node, budget else i128.max_value())
   } else {
-    every node: N { not @is_waiting(node) }
+    @has_none_within(budget)
   }
 
   while @queue.pop(budget) is some(ticket) {
+    decreases @queue.size()
+
     edit entry = @entries.value_at(ticket.slot)
     if entry.is_settled { continue }
     entry.is_settled = true
@@ -128,10 +194,23 @@ pub spec fn Frontier.is_waiting(self, node: N) -> Bool {
   @entry(node) is some(entry) and not entry.is_settled
 }
 
-// Whether no waiting node has a lower cost plus estimate than this one.
-pub spec fn Frontier.waits_behind(self, node: N) -> Bool {
-  @entry(node) is some(first) and every other: N {
-    if @entry(other) is some(entry) { entry.is_settled or first.priority() <= entry.priority() }
+spec fn Frontier.waits_with(self, node: N, way: Way<M>) -> Bool {
+  @entry(node) is some(entry) and identical(entry.way, way) and not entry.is_settled
+}
+
+pub spec fn Frontier.has_none_within(self, budget: Size?) -> Bool {
+  every node: N {
+    if @entry(node) is some(entry) { entry.is_settled or not is_within(entry.way.cost, budget) }
+  }
+}
+
+// Whether no waiting node that costs at most this much has a lower cost plus estimate than this
+// one.
+pub spec fn Frontier.waits_behind(self, node: N, most: Int) -> Bool {
+  @entry(node) is some(first) and first.estimate is not none and every other: N {
+    if @entry(other) is some(entry) and not entry.is_settled and entry.way.cost <= most {
+      entry.estimate is not none and first.priority() <= entry.priority()
+    }
   }
 }
 
@@ -139,6 +218,17 @@ pub spec fn Frontier.waits_behind(self, node: N) -> Bool {
 pub spec fn Frontier.agrees_with(self, estimate: fn(N) -> Cost) -> Bool {
   every node: N {
     if @entry(node) is some(entry) { entry.estimate is none or entry.estimate == estimate(node) }
+  }
+}
+
+// Whether all that has happened since is that waiting nodes were estimated.
+pub spec fn Frontier.has_same_ways(self, earlier: Frontier<N, M>) -> Bool {
+  every node: N {
+    if earlier.entry(node) is some(before) and before.estimate is none {
+      @waits_with(node, before.way)
+    } else {
+      identical(@entry(node), earlier.entry(node))
+    }
   }
 }
 

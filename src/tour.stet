@@ -6,6 +6,8 @@ pub data Atlas {
   graph: Map<Int, List<Step<Int, Int>>>,
   starts: List<Int>,
   budget: Size?,
+  // The new budgets to try before each step.
+  changes: List<List<Size?>>,
   pruned: Set<Int>,
   estimates: Map<Int, Cost>,
 }
@@ -15,7 +17,9 @@ pub data Trail { nodes: List<Int>, moves: List<Int>, totals: List<i128> }
 
 pub data Tour {
   arrivals: List<Arrival<Int>>,
+  // Whether the last step yielded nothing, and the budget that was in force for it.
   is_over: Bool,
+  budget: Size?,
   route: Route<Int, Int>?,
   // The running totals that show the route to be real.
   totals: ProofOnly<List<i128>>,
@@ -41,8 +45,8 @@ spec fn is_trail(atlas: Atlas, trail: Trail) -> Bool {
   is_route(atlas, trail.nodes, trail.moves, trail.totals)
 }
 
-spec fn is_within_budget(atlas: Atlas, cost: Int) -> Bool {
-  atlas.budget is none or atlas.budget is some(budget) and cost <= budget
+spec fn is_within_budget(budget: Size?, cost: Int) -> Bool {
+  budget is none or budget is some(most) and cost <= most
 }
 
 // Whether the estimate never drops along an edge by more than that edge costs.
@@ -65,12 +69,13 @@ pub fn tour(atlas: Atlas, steps: Size, goal: Int, rival: Trail) -> Tour {
   spec is_rival = is_trail(atlas, rival) and rival.nodes.last() == goal
   spec rival_cost = rival.totals.last() else 0
 
-  // No node is yielded twice, or over the budget.
+  // No node is yielded twice, or over the budget, whichever step is the last.
   claim every later in 0..result.arrivals.size {
     every earlier in 0..later { result.arrivals[earlier].node != result.arrivals[later].node }
   }
 
-  claim every arrival in result.arrivals { is_within_budget(atlas, arrival.cost) }
+  claim every arrival in result.arrivals { is_within_budget(result.budget, arrival.cost) }
+  claim if atlas.changes.is_empty() { result.budget == atlas.budget }
 
   // Just the nodes that were yielded have routes. However far the walk has moved on, those are
   // real, and have the depth and the cost that the node came with.
@@ -89,27 +94,29 @@ pub fn tour(atlas: Atlas, steps: Size, goal: Int, rival: Trail) -> Tour {
   // With a fair estimate, no route is cheaper, even if the walk was stopped early.
   claim if is_rival and is_fair(atlas) and result.route is some(route) { route.cost <= rival_cost }
 
-  // A walk that's over has missed nothing within its budget, unless it has one and an unfair
-  // estimate.
+  // A walk that's over has missed nothing within its last budget, unless it has one and an
+  // unfair estimate.
   claim if result.is_over
       and is_rival
-      and is_within_budget(atlas, rival_cost)
-      and (is_fair(atlas) or atlas.budget is none) {
+      and is_within_budget(result.budget, rival_cost)
+      and (is_fair(atlas) or result.budget is none) {
     result.route is not none
   }
 
-  // The walk comes to an end, given more steps than there are starts and edges.
+  // The walk comes to an end, given more steps than there are starts and edges after its last
+  // change of budget.
   claim never panics
   claim terminates
-  claim result.is_over or result.arrivals.size == steps
-  claim if steps > places(atlas).size { result.is_over }
+  claim result.is_over or steps - atlas.changes.size <= result.arrivals.size <= steps
+  claim if steps > places(atlas).size + atlas.changes.size { result.is_over }
 
-  var walk = CheapestFirst<Int, Int>.new(atlas.starts, atlas.budget)
+  var walk = CheapestFirst<Int, Int>.new(atlas.starts, atlas.budget), budget = atlas.budget
   var arrivals = List<Arrival<Int>>(), is_over = false
-  while arrivals.size < steps and not is_over {
-    decreases (steps - arrivals.size, if is_over { 0 } else { 1 })
-    invariant is_walk_of(walk, atlas)
-    invariant arrivals.size <= steps and arrivals.size == walk.memory().size()
+  for step in 0..steps {
+    invariant is_walk_of(walk, atlas) and walk.spending_limit() == budget
+    invariant if atlas.changes.is_empty() { budget == atlas.budget }
+    invariant arrivals.size <= step and arrivals.size == walk.memory().size()
+    invariant is_over or arrivals.size >= step - atlas.changes.size
     invariant every id, arrival in arrivals {
       walk.memory().node(id) == arrival.node
         and walk.memory().depth(id) == arrival.depth
@@ -119,9 +126,14 @@ pub fn tour(atlas: Atlas, steps: Size, goal: Int, rival: Trail) -> Tour {
     invariant if is_rival and is_fair(atlas) { keeps_up_with(walk, rival, arrivals.size) }
     invariant if is_over { walk.is_over() }
 
+    if atlas.changes.get(step) is some(budgets) {
+      try_budgets(edit walk, edit budget, budgets, atlas)
+    }
+
     if advance(edit walk, atlas) is some(arrival) {
       proof if is_rival and is_fair(atlas) { newest_keeps_up(walk, atlas, rival, arrival.node) }
       arrivals.push(arrival)
+      is_over = false
     } else {
       is_over = true
     }
@@ -129,8 +141,8 @@ pub fn tour(atlas: Atlas, steps: Size, goal: Int, rival: Trail) -> Tour {
 
   proof if is_over
       and is_rival
-      and is_within_budget(atlas, rival_cost)
-      and (is_fair(atlas) or atlas.budget is none) {
+      and is_within_budget(budget, rival_cost)
+      and (is_fair(atlas) or budget is none) {
     trails_are_found(walk, atlas, rival, rival.moves.size)
   }
 
@@ -143,12 +155,13 @@ pub fn tour(atlas: Atlas, steps: Size, goal: Int, rival: Trail) -> Tour {
   Tour {
     arrivals,
     is_over,
+    budget,
     route,
     totals: proof_only(if route is some(found) { totals_of(walk, found.nodes) } else { [] }),
   }
 }
 
-pub type TourCall = next | prune | path_to(Int) | route_to(Int)
+pub type TourCall = next | prune | set_budget(Size?) | path_to(Int) | route_to(Int)
 
 // Makes any call on a walk that's in any state. The atlas needn't be the one that earlier calls
 // had, and asking about a node that isn't in its graph fails.
@@ -162,6 +175,7 @@ pub fn make_tour_call(edit walk: CheapestFirst<Int, Int>, call: TourCall, atlas:
       node => estimate_of(atlas, node),
     )
     :prune => if walk.can_prune() { walk.prune() }
+    :set_budget(budget) => _ = walk.set_budget(budget)
     :path_to(node) => _ = walk.path_to(node)
     :route_to(node) => _ = walk.route_to(node)
   }
@@ -173,6 +187,28 @@ fn edges_from(atlas: Atlas, node: Int) -> List<Step<Int, Int>> {
 
 fn estimate_of(atlas: Atlas, node: Int) -> Cost { atlas.estimates.get(node) else 0 }
 
+// Tries each new budget in turn, and keeps track of the last one that was accepted.
+fn try_budgets(
+  edit walk: CheapestFirst<Int, Int>,
+  edit budget: Size?,
+  budgets: [Size?],
+  atlas: Atlas,
+) {
+  proved require is_walk_of(walk, atlas), walk.spending_limit() == budget
+
+  claim never panics
+  claim is_walk_of(walk, atlas) and walk.spending_limit() == budget
+  claim identical(walk.memory(), (old walk).memory()) and identical(walk.ways(), (old walk).ways())
+
+  for wanted in budgets {
+    invariant is_walk_of(walk, atlas) and walk.spending_limit() == budget
+    invariant identical(walk.memory(), (old walk).memory())
+      and identical(walk.ways(), (old walk).ways())
+
+    if walk.set_budget(wanted) { budget = wanted }
+  }
+}
+
 // Yields the next node, and prunes it if the atlas says to.
 fn advance(edit walk: CheapestFirst<Int, Int>, atlas: Atlas) -> Arrival<Int>? {
   proved require is_walk_of(walk, atlas)
@@ -180,7 +216,8 @@ fn advance(edit walk: CheapestFirst<Int, Int>, atlas: Atlas) -> Arrival<Int>? {
   spec before = (old walk).memory()
 
   claim never panics
-  claim is_walk_of(walk, atlas)
+  claim is_walk_of(walk, atlas) and walk.spending_limit() == (old walk).spending_limit()
+  claim if (old walk).is_over() { result is none }
   claim every id in 0..before.size() {
     id < walk.memory().size()
       and walk.memory().node(id) == before.node(id)
@@ -206,8 +243,7 @@ fn advance(edit walk: CheapestFirst<Int, Int>, atlas: Atlas) -> Arrival<Int>? {
 // Whether all that the walk has been told came from this atlas.
 spec fn is_walk_of(walk: CheapestFirst<Int, Int>, atlas: Atlas) -> Bool {
   tree = walk.memory()
-  walk.spending_limit() == atlas.budget
-    and walk.agrees_with(node => edges_from(atlas, node))
+  walk.agrees_with(node => edges_from(atlas, node))
     and walk.ways().agrees_with(node => estimate_of(atlas, node))
     and (every node: Int { tree.leads(none, node) == atlas.starts.has(node) })
     and every id in 0..tree.size() { tree.is_pruned(id) == atlas.pruned.has(tree.node(id)) }
@@ -241,7 +277,7 @@ proof fn newest_is_ahead(
     is_trail(atlas, trail),
     0 <= at < trail.nodes.size
   require walk.is_at(newest), keeps_up_with(walk, trail, walk.memory().size() - 1)
-  require is_within_budget(atlas, trail.totals[at])
+  require trail.totals[at] <= walk.cost_of(newest)
   decreases at
 
   claim walk.has_left(trail.nodes[at])
@@ -258,7 +294,7 @@ proof fn newest_keeps_up(walk: CheapestFirst<Int, Int>, atlas: Atlas, trail: Tra
   claim keeps_up_with(walk, trail, walk.memory().size())
 
   prove every at in 0..trail.nodes.size {
-    if trail.nodes[at] == newest and is_within_budget(atlas, trail.totals[at]) {
+    if trail.nodes[at] == newest and trail.totals[at] <= walk.cost_of(newest) {
       walk.cost_of(newest) <= trail.totals[at]
     }
   } by {
@@ -268,8 +304,8 @@ proof fn newest_keeps_up(walk: CheapestFirst<Int, Int>, atlas: Atlas, trail: Tra
 
 proof fn trails_are_found(walk: CheapestFirst<Int, Int>, atlas: Atlas, trail: Trail, at: Int) {
   require is_walk_of(walk, atlas), is_trail(atlas, trail), 0 <= at < trail.nodes.size
-  require walk.is_over(), is_within_budget(atlas, trail.totals[at])
-  require atlas.budget is none or keeps_up_with(walk, trail, walk.memory().size())
+  require walk.is_over(), is_within_budget(walk.spending_limit(), trail.totals[at])
+  require walk.spending_limit() is none or keeps_up_with(walk, trail, walk.memory().size())
   decreases at
 
   claim walk.memory().has(trail.nodes[at])

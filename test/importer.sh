@@ -44,6 +44,7 @@ fn step_cheapest_first(edit walk: CheapestFirst<Text, F64>, roads: Roads) {
   claim never panics
   claim terminates
 
+  _ = walk.set_budget(40)
   _ = walk.next(name => roads.get(name) else [])
 }
 
