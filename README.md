@@ -136,6 +136,7 @@ It has `prune`, `can_prune` and `path_to` as the other walks do, and these:
 |-|-|
 | `new(starts, budget: n)` | Begins a walk. The starts cost 0. The budget is the greatest cost to yield, from 0 to 2^56, and is optional. There's no depth limit. |
 | `next(successors, estimate: f)` | Yields an `Arrival { node, depth, cost }`, or none when the walk is over. The estimate is optional. If `successors` fails then so does `next`, and you can call it again to retry. |
+| `set_budget(n)` | Gives the walk a [new budget](#changing-the-budget), or `none`, and returns whether it was accepted. |
 | `route_to(node)` | Returns a `Route { nodes, moves, cost }` from a start to this node, or none if it hasn't been yielded. It never changes, and takes time in proportion to its length. |
 
 The walk asks for a node's successors once, at the advance after the one that yielded it, unless you
@@ -154,9 +155,38 @@ too high.
 next to be yielded has the least cost plus estimate. Ties go to the lower estimate, and then to the node
 whose route was found first. Starts and edges are found in the order listed, the starts before any edge.
 
-The walk remembers each node that was listed within the budget, and keeps a second copy of each that it
-yields. On one machine, a million nodes with four million edges took from 0.5 to 6 seconds, by the
-graph's shape (test/large.stet).
+The walk remembers each node that was listed, even over the budget, and keeps a second copy of each that
+it yields. On one machine, a million nodes with four million edges took from 0.5 to 7 seconds, by the
+graph's shape (test/large.stet). A move can't borrow, so use a Text in place of a Str.
+
+### Changing the budget
+
+Call `set_budget` at any time, as often as you like. The new budget has the same range as the first, and
+may be lower, higher or `none`. With the roads above, this finds the places that cost at most 1 more
+than C:
+
+```stet
+var walk = CheapestFirst<Text, Text>.new(["A"])
+while walk.next(roads) is some(arrival) {
+  Console.print("{arrival.node} for {arrival.cost}")  // A for 0, and then C for 1
+  if arrival.node == "C" { _ = walk.set_budget(Size(arrival.cost + 1)) }
+}
+
+_ = walk.set_budget(none)  // The walk can now go on, to B for 3 and D for 4.
+```
+
+- **A budget below the cost of any node that has been yielded is refused.** `set_budget` then returns
+  false, and nothing changes. With an estimate, the dearest node so far needn't be the newest.
+- Once it's accepted, each waiting node and each new edge is judged by it. The order and its ties stay
+  as they are.
+- A higher budget brings back what a lower one left out, even if the walk was over, and doesn't ask for
+  any node's successors again. A node isn't estimated until an advance finds it within the budget.
+- It isn't an advance, and asks you nothing. If you could prune or retry before it, you still can.
+- It takes constant time, and adds only a logarithm to the walk's work for each node and edge. Setting
+  a budget that left nothing out after each of a million nodes cost next to nothing. Swinging between
+  the least allowed and none at every advance took up to twice as long.
+
+The other three walks keep the limit that they began with.
 
 ## What's proved
 
@@ -186,10 +216,11 @@ src/survey.stet proves these of the same graphs, for a walk that's advanced by `
 It's also proved that each edge has the kind that its definition gives.
 
 src/tour.stet proves these of a cheapest-first walk, for every finite graph whose nodes and moves are
-Ints, with any starts, budget, estimates and pruned nodes, after any number of steps. There, a route
-doesn't go on from a pruned node.
+Ints, with any starts, estimates and pruned nodes, any first budget and any changes to it, after any
+number of steps. There, a route doesn't go on from a pruned node, and the budget is the one in force.
 
-- The walk comes to an end. No node is yielded twice, or at a cost that's over the budget.
+- The walk comes to an end once its budget stops changing. No node is yielded twice, or at a cost
+  that's over the budget.
 - Each node that was yielded has a route, and no other does. Its moves belong to edges that lead from a
   start through its nodes, and add up to its cost. It has the cost and the depth that the node came with.
 - With a fair estimate, such as 0 for every node, no other route is cheaper.
@@ -198,6 +229,9 @@ doesn't go on from a pruned node.
 
 All of that is for a successor function and an estimate that have no effects, don't fail, and always
 give a node the same answer.
+
+It's also proved, for Ints, that `set_budget` refuses a budget exactly if a node was yielded at a higher
+cost. It then changes nothing, and otherwise changes only the budget.
 
 These hold of all four walks, for Ints, even if the successor function fails, or the graph changes
 between calls:
@@ -208,10 +242,11 @@ between calls:
 
 ### What `stet add` reports
 
-It says that the package has 1 call of `panic`, 14 unproved guards and 1 loop that may not terminate,
+It says that the package has 1 call of `panic`, 31 unproved guards and 5 loops that may not terminate,
 because it doesn't prove a package's claims. The `panic` is in `route_to`, the guards are mostly lookups
-of a node and sums of depths or costs, and the loop is in `IterativeDeepening.next`. The proofs above
-rule them all out for Ints. To rule them out for your own nodes and successors, put `claim never panics`
+of a node or of a place in a queue, and sums of depths or costs, and the loops are in
+`IterativeDeepening.next` and the cheapest-first walk's queues. The proofs above rule them all out for Ints.
+To rule them out for your own nodes and successors, put `claim never panics`
 and `claim terminates` on a function of yours that calls `next`. Give each kind of walk its own function,
 since one that calls several may not be proved. test/importer.sh does this for Text nodes, which takes
 about a minute.
@@ -225,7 +260,7 @@ These are tested with examples, and most of them against plain models on generat
 - How a cheapest-first walk breaks ties, and so which of several cheapest routes it gives, that a route's
   nodes and moves never change, and that leaving the estimate out makes it 0.
 - A cheapest-first walk asks for a node's successors at the next advance, and for its estimate at most
-  once. A cost, an estimate or a budget that's out of range panics.
+  once, when it's first within the budget. A cost, an estimate or a budget that's out of range panics.
 - Which route a depth-first walk takes, and so which nodes its limit makes it miss.
 - Successors are asked for only when they're needed, and never for a node that's pruned or at the
   limit. Iterative deepening lets their order change.
@@ -234,5 +269,6 @@ These are tested with examples, and most of them against plain models on generat
 - `prune` panics when `can_prune` is false. That's checked on every call.
 - The work that a walk does grows no faster than the nodes that it's given and gives back, on seven
   shapes of graph (test/scaling.py). That allows for a cheapest-first walk's queue, which adds a
-  logarithm. That walk also gets through a million nodes, on six shapes (test/large.stet).
+  logarithm. That walk also gets through a million nodes, on eight shapes (test/large.stet). Both
+  include a budget that changes after every node.
 - Nodes and moves other than Ints, in a few examples.
