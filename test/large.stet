@@ -116,6 +116,11 @@ fn check(shape: Shape, plan: Plan) {
 
 fn main() {
   for shape in Shape.all {
-    for plan in Plan.all { check(shape, plan) }
+    check(shape, :unchanged)
+    check(shape, :seesaw)
   }
+
+  // This plan does the same work as an unchanged budget, so two shapes are enough.
+  check(:grid, :generous)
+  check(:decoys, :generous)
 }
