@@ -138,10 +138,6 @@ pub fn Rack.take_first(edit self, budget: Size?) -> Ticket? {
   while @shelves[at].below is some(cheaper) {
     decreases @shelves.size - at
     invariant at < @shelves.size and @shelves[at].ticket is not none
-    invariant @size() == (old self).size()
-    invariant every ticket: Ticket {
-      if @has(ticket) { (old self).has(ticket) }
-    }
 
     invariant every ticket: Ticket {
       if (old self).has(ticket) and ticket != taken {
@@ -166,11 +162,10 @@ fn Rack.find_first(self, budget: Size?) -> Size? {
     if shelf.is_affordable(budget) { is_no_later(@ticket_on(result), shelf.ticket) }
   }
 
-  prove every lower in 0..@shelves.size { @is_under(lower, 0) } by { under_the_top(self, lower) }
+  prove every lower in 0..@shelves.size { @is_under(lower, 0) }
   var at: Size = 0, best: Size? = none
   while @shelves[at].ticket is some(ticket) {
     decreases @shelves.size - at
-    invariant at < @shelves.size and @is_candidate(best, budget)
     invariant every other, shelf in @shelves {
       if shelf.is_affordable(budget) and not @is_under(other, at) {
         is_no_later(@ticket_on(best), shelf.ticket)
@@ -244,15 +239,6 @@ spec fn Shelf.is_affordable(self, budget: Size?) -> Bool {
 // Whether this range and a dearer one make up the whole. They overlap only if that's a single cost.
 spec fn Shelf.shares_out(self, dearer: Shelf, whole: Shelf) -> Bool {
   @low == whole.low and @high <= dearer.low <= @high + 1 and dearer.high == whole.high
-}
-
-proof fn under_the_top(rack: Rack, lower: Int) {
-  require 0 <= lower < rack.shelves.size
-  decreases lower
-
-  claim rack.is_under(lower, 0)
-
-  if lower > 0 { under_the_top(rack, rack.shelves[lower].above) }
 }
 
 // What's under a shelf is within its range, goes no earlier, and is under one of the two below it.

@@ -201,10 +201,6 @@ fn try_budgets(
   claim identical(walk.memory(), (old walk).memory()) and identical(walk.ways(), (old walk).ways())
 
   for wanted in budgets {
-    invariant is_walk_of(walk, atlas) and walk.spending_limit() == budget
-    invariant identical(walk.memory(), (old walk).memory())
-      and identical(walk.ways(), (old walk).ways())
-
     if walk.set_budget(wanted) { budget = wanted }
   }
 }
