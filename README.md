@@ -190,54 +190,53 @@ The other three walks keep the limit that they began with.
 
 ## What's proved
 
-src/proved.stet proves these of the first three walks, for every finite graph of Ints, with any starts,
-limit and pruned nodes, after any number of steps. There, a path stays within the limit and doesn't go
-through a pruned node.
+The proofs are for finite graphs whose nodes and moves are Ints, with any starts and any pruned nodes.
+Except in the last list, they take it that your successor function and estimate have no effects, don't
+fail, and always give a node the same answer.
+
+**The first three walks,** with any limit, after any number of steps (src/proved.stet). Here a path
+stays within the limit, and doesn't go on from a pruned node.
 
 - The walk comes to an end.
 - No node is yielded twice.
-- Each node that was yielded has a path, and no other does. That path leads from a start along the
-  graph's edges, and has as many of them as the node's depth.
+- `path_to` gives a path for each node that was yielded, and for no other. That path leads from a start
+  along the graph's edges, and has as many of them as the node's depth.
 - In a breadth-first or iterative-deepening walk, no other path is shorter.
-- A walk that's over has yielded every node that has a path, unless it's depth first and has a limit.
-  Even then it has yielded the starts, and the successors of each node that it yielded, unless that
-  node was pruned or at the limit.
+- A walk that's over has yielded every node that a path can reach, unless it's depth first and has a
+  limit. Even then it has yielded the starts, and the successors of each node that it yielded, unless
+  that node was pruned or at the limit.
 
-src/survey.stet proves these of the same graphs, for a walk that's advanced by `next_event` alone:
+**Edges and cycles,** in a depth-first walk that's advanced by `next_event` alone (src/survey.stet):
 
 - Its events come to an end. By then it has reported every edge of each node that it yielded, unless
   that node was pruned or at the limit, and no other edge.
-- With no limit, it reports a back edge if a path from a start can run into itself.
+- Each edge is given its true kind. That a tree edge's target is visited next is only tested.
+- With no limit, it reports a back edge if a path from a start can go around a cycle.
 - However far the walk has moved on, `cycle_of` gives each back edge a real cycle from its target to
   its source, with no node twice. It gives no other edge one.
 - Each node that's yielded finishes once, and after the targets of its reported edges, other than back
   edges. So with no limit, no pruning and no back edge, a build can go in the order that they finish.
 
-It's also proved that each edge has the kind that its definition gives.
-
-src/tour.stet proves these of a cheapest-first walk, for every finite graph whose nodes and moves are
-Ints, with any starts, estimates and pruned nodes, any first budget and any changes to it, after any
-number of steps. There, a route doesn't go on from a pruned node, and the budget is the one in force.
+**A cheapest-first walk,** with any estimate and any changes of budget, after any number of steps
+(src/tour.stet). Here a route doesn't go on from a pruned node, and the budget is the one in force.
 
 - The walk comes to an end once its budget stops changing. No node is yielded twice, or at a cost
   that's over the budget.
-- Each node that was yielded has a route, and no other does. Its moves belong to edges that lead from a
-  start through its nodes, and add up to its cost. It has the cost and the depth that the node came with.
+- `route_to` gives a route for each node that was yielded, and for no other. Its moves belong to edges
+  that lead from a start through its nodes, and add up to its cost. It has the cost and the depth that
+  the node came with.
 - With a fair estimate, such as 0 for every node, no other route is cheaper.
-- A walk that's over has yielded every node that has a route within the budget, unless it has both a
-  budget and an unfair estimate.
+- A walk that's over has yielded every node that a route can reach within the budget, unless it has
+  both a budget and an unfair estimate.
+- `set_budget` refuses a budget exactly if a node was yielded at a higher cost. It then changes nothing,
+  and otherwise changes only the budget.
 
-All of that is for a successor function and an estimate that have no effects, don't fail, and always
-give a node the same answer.
+**All four walks,** even if the successor function fails, or the graph changes between calls:
 
-It's also proved, for Ints, that `set_budget` refuses a budget exactly if a node was yielded at a higher
-cost. It then changes nothing, and otherwise changes only the budget.
-
-These hold of all four walks, for Ints, even if the successor function fails, or the graph changes
-between calls:
-
-- Every call ends, and none panics, other than `prune` when `can_prune` is false. That includes
-  overflowing the stack, but not running out of memory, or what your own function does.
+- Every call ends, and none overflows the stack. A walk can still run out of memory.
+- A call panics only if your own function does, if you `prune` when `can_prune` is false, or if a number
+  that you give is out of range. So a limit or a budget that's negative, or over 2^56, panics:
+  `set_budget` doesn't return false for it.
 - After `next` or `next_event`, `can_prune` is true exactly if that call yielded a node.
 
 ### What `stet add` reports
@@ -271,4 +270,4 @@ These are tested with examples, and most of them against plain models on generat
   shapes of graph (test/scaling.py). That allows for a cheapest-first walk's queue, which adds a
   logarithm. That walk also gets through a million nodes, on eight shapes (test/large.stet). Both
   include a budget that changes after every node.
-- Nodes and moves other than Ints, in a few examples.
+- Endless graphs, and nodes and moves other than Ints, in a few examples.
