@@ -284,6 +284,27 @@ test "a move can be an optional that's none" {
   expect walk.route_to(1)?.moves.size == 1
 }
 
+test "200,000 short routes through a large frozen node can all be listed" {
+  var walk = CheapestFirst<Frozen<List<Int>>, Bool>.new([Frozen.of([0])])
+  var routes = 0, nodes = 0, cost: i128 = 0
+  while walk.next(node => {
+    targets: List<List<Int>> = match node[0] {
+      0 => [List.filled(200_000, 1)]
+      1 => List.filled_by(200_000, leaf => [leaf + 2])
+      else => []
+    }
+
+    targets.map(target => Step { target: Frozen.of(target), cost: 1, move: true })
+  }) is some(arrival) {
+    route = try walk.route_to(arrival.node)
+    routes += 1
+    nodes += route.nodes.size
+    cost += route.cost
+  }
+
+  expect routes == 200_002 and nodes == 600_003 and cost == 400_001
+}
+
 fn is_accepted(cost: Int = 0, budget: Int = 0, estimate: Int = 0, new_budget: Int = 0) -> Bool {
   sim.allow_panics(1)
   tasks.isolated(() => {
