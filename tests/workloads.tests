@@ -9,6 +9,7 @@ pub type Shape =
   | chain_with_returns
   | fan
   | star
+  | funnel
   | binary_tree
 
 // The nodes are numbered from 0, which is the start.
@@ -20,6 +21,12 @@ fn Shape.successors(self, node: Int, size: Size) -> List<Int> {
     :chain_with_returns => [node + 1, 1]
     :fan => if node == 0 { List.filled_by(size, leaf => leaf + 1) } else { [] }
     :star => if node == 0 { List.filled_by(size, leaf => leaf) } else { [0] }
+    // Every path and every cycle is short, and goes through node 2.
+    :funnel => match node {
+      0 | 1 => [node + 1]
+      2 => List.filled_by(size, leaf => leaf + 3)
+      else => [0]
+    }
     :binary_tree => [2 * node + 1, 2 * node + 2, node / 2]
   }
 
@@ -34,46 +41,70 @@ pub fn jobs() -> List<Job> {
   all
 }
 
-// A node is its number, repeated to make it as large as it should be.
-type Node = List<Int>
+// A node's two lists are only there to make it large.
+data Node { number: Int, plain: List<Int>, frozen: Frozen<List<Int>> }
 
-// A large start is as large as the rest of the graph, like the root of a syntax tree.
-pub type Start = small | large
+// Which node is as large as the rest of the graph, like the root of a syntax tree.
+pub type Bulk = nowhere | plain_start | frozen_start | frozen_inner
 
 // A graph that adds up the sizes of the nodes that pass between the package and its user, in either
 // direction.
-type Meter { shape: Shape, start: Start, size: Size, traffic: Int = 0 }
+type Meter { shape: Shape, bulk: Bulk, size: Size, traffic: Int = 0 }
 
 fn Meter.node(self, number: Int) -> Node {
-  List.filled(if number == 0 and @start is :large { @size } else { 1 }, number)
+  (plain, frozen) = match (@bulk, number) {
+    (:plain_start, 0) => (@size, 0)
+    (:frozen_start, 0) | (:frozen_inner, 2) => (0, @size)
+    else => (0, 0)
+  }
+
+  Node { number, plain: List.filled(plain, 0), frozen: Frozen.of(List.filled(frozen, 0)) }
 }
 
-fn Meter.count(edit self, nodes: [Node]) { @traffic += nodes.sum(node => node.size) }
+// A node that the user lists or asks about may cost all that it holds.
+fn Meter.count_in(edit self, nodes: [Node]) {
+  @traffic += nodes.sum(node => 1 + node.plain.size + node.frozen.size)
+}
+
+// One that the walk hands back may cost only a copy, which shares what's frozen.
+fn Meter.count_out(edit self, nodes: [Node]) { @traffic += nodes.sum(node => 1 + node.plain.size) }
+
+fn Meter.starts(edit self) -> List<Node> {
+  starts: List<Node> = [@node(0)]
+  @count_in(starts)
+  starts
+}
 
 fn Meter.successors(edit self, node: Node) -> List<Node> {
-  targets = @shape.successors(node[0], @size).map(number => @node(number))
-  @count([node])
-  @count(targets)
+  targets = @shape.successors(node.number, @size).map(number => @node(number))
+  @count_out([node])
+  @count_in(targets)
   targets
 }
 
 fn Meter.take_nodes(edit self, strategy: Strategy, wants_paths: Bool) {
-  var walk = Walk.new(strategy, [@node(0)])
+  var walk = Walk.new(strategy, @starts())
   while walk.next(node => @successors(node)) is some(visit) {
-    @count([visit.node])
-    if wants_paths and walk.path_to(visit.node) is some(path) { @count(path) }
+    @count_out([visit.node])
+    if wants_paths and walk.path_to(visit.node) is some(path) {
+      @count_in([visit.node])
+      @count_out(path)
+    }
   }
 }
 
 fn Meter.take_events(edit self, wants_cycles: Bool) {
-  var walk = DepthFirst.new([@node(0)])
+  var walk = DepthFirst.new(@starts())
   while walk.next_event(node => @successors(node)) is some(event) {
     match event {
-      :visit(visit) => @count([visit.node])
-      :finish(node) => @count([node])
+      :visit(visit) => @count_out([visit.node])
+      :finish(node) => @count_out([node])
       :edge(edge) => {
-        @count([edge.source, edge.target])
-        if wants_cycles and walk.cycle_of(edge) is some(cycle) { @count(cycle) }
+        @count_out([edge.source, edge.target])
+        if wants_cycles and walk.cycle_of(edge) is some(cycle) {
+          @count_in([edge.source, edge.target])
+          @count_out(cycle)
+        }
       }
     }
   }
@@ -81,28 +112,30 @@ fn Meter.take_events(edit self, wants_cycles: Bool) {
 
 // Each edge's move is a copy of its target, so moves are as large as nodes.
 fn Meter.take_routes(edit self) {
-  var walk = CheapestFirst<Node, Node>.new([@node(0)])
+  var walk = CheapestFirst<Node, Node>.new(@starts())
   while walk.next(node => {
-    @successors(node).map(target => Step { target, cost: target[0] % 7, move: target })
+    @successors(node).map(target => Step { target, cost: target.number % 7, move: target })
   }) is some(arrival) {
-    if walk.route_to(arrival.node) is some(route) { @count(route.nodes + route.moves) }
+    @count_in([arrival.node])
+    if walk.route_to(arrival.node) is some(route) { @count_out(route.nodes + route.moves) }
   }
 }
 
 // Changes the budget at every advance, between the least that's allowed and none. The even nodes
 // are free, and their estimates put them behind the odd ones.
 fn Meter.change_budgets(edit self) {
-  var walk = CheapestFirst<Node, Bool>.new([@node(0)]), dearest: Size = 0, is_tight = false
+  var walk = CheapestFirst<Node, Bool>.new(@starts()), dearest: Size = 0, is_tight = false
   size = @size
   loop {
     yielded = walk.next(
-      node => @successors(node)
-        .map(target => { Step { target, cost: target[0] % 2 * target[0], move: true } }),
-      estimate: node => if node[0] % 2 == 0 { size } else { 0 },
+      node => @successors(node).map(target => {
+        Step { target, cost: target.number % 2 * target.number, move: true }
+      }),
+      estimate: node => if node.number % 2 == 0 { size } else { 0 },
     )
 
     if yielded is some(arrival) {
-      @count([arrival.node])
+      @count_out([arrival.node])
       dearest = max(dearest, Size(arrival.cost))
     } else if not is_tight {
       return
@@ -114,8 +147,8 @@ fn Meter.change_budgets(edit self) {
 }
 
 // Does a job, and returns how much the package was given and gave back.
-pub fn traffic(job: Job, shape: Shape, start: Start, size: Size) -> Int {
-  var meter = Meter { shape, start, size }
+pub fn traffic(job: Job, shape: Shape, bulk: Bulk, size: Size) -> Int {
+  var meter = Meter { shape, bulk, size }
   match job {
     :nodes(strategy) => meter.take_nodes(strategy, wants_paths: false)
     :paths(strategy) => meter.take_nodes(strategy, wants_paths: true)
