@@ -1,6 +1,6 @@
 import ./frontier { Frontier, Link, Way }
 import ./ticket { Cost, Rank, Total, is_within }
-import ./tree { Tree, Visit, lineage_follows_parents }
+import ./tree { Tree, Visit }
 
 // An edge, as a successor function lists it.
 pub data Step<N, M> { target: N, cost: Cost, move: M }
@@ -39,6 +39,10 @@ pub type CheapestFirst<N: Key + Copy + Owned, M: Owned> {
   claim every id in 0..@tree.size() {
     @frontier.entry(@tree.node(id)) is some(entry) and entry.way.link?.parent == @tree.parent(id)
   }
+
+  // The two agree on each node's Id.
+  claim @frontier.settled_count() == @tree.size()
+  claim every id in 0..@tree.size() { @frontier.has_id(@tree.node(id), id) }
 
   // Nothing has been made up.
   claim @has_real_ways()
@@ -146,7 +150,7 @@ fn CheapestFirst.offer_steps(edit self, take steps: List<Step<N, M>>, estimate: 
   claim if (old @frontier).agrees_with(estimate) { @frontier.agrees_with(estimate) }
 
   parent = @expanded
-  paid = @frontier.way_to(@tree.node(parent)).cost
+  paid = @frontier.way_to(parent).cost
   @expanded += 1
   @answers = proof_only(@answers + [steps])
   for position, step in take steps {
@@ -191,7 +195,7 @@ fn CheapestFirst.yield_cheapest(edit self) -> Arrival<N>? {
   }
 
   node = try @frontier.settle_next(@budget)
-  way = @frontier.way_to(node)
+  way = @frontier.way_to(@tree.size())
   (cost, parent) = (way.cost, way.link?.parent)
   visit = @tree.add(node, parent)
   @dearest = max(@dearest, cost)
@@ -245,14 +249,22 @@ pub fn CheapestFirst.route_to<N: Key + Copy + Owned, M: Copy + Owned>(
       and every at, move in route.moves { identical(@link_to(route.nodes[at + 1])?.move, move) }
   }
 
-  nodes = try @path_to(node)
-  proof if @tree.find(node) is some(id) { lineage_follows_parents(@tree, id) }
-  moves = nodes[1..].map(stop => {
-    link = @frontier.way_to(stop).link else panic("only a start has no link")
-    link.move
-  })
+  goal = try @tree.find(node)
+  var moves = List<M>(), id = goal
+  while @frontier.way_to(id).link is some(link) {
+    decreases id
+    invariant id < @tree.size() and @tree.depth(id) + moves.size == @tree.depth(goal)
+    invariant @tree.lineage(id).is_prefix_of(@tree.lineage(goal))
+    invariant every back, move in moves {
+      identical(@link_to(@tree.lineage(goal)[@tree.depth(goal) - back])?.move, move)
+    }
 
-  Route { nodes, moves, cost: @frontier.way_to(node).cost }
+    moves.push(link.move)
+    id = link.parent
+  }
+
+  moves.reverse()
+  Route { nodes: @tree.path_below(0, goal), moves, cost: @frontier.way_to(goal).cost }
 }
 
 // The claims are written in terms of these definitions, which are never compiled.

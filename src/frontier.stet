@@ -16,6 +16,9 @@ pub data Entry<M> { way: Way<M>, estimate: Cost? = none, is_settled: Bool = fals
 
 pub type Frontier<N: Key + Copy + Owned, M: Owned> {
   entries: Map<N, Entry<M>>,
+  // The slots of the settled nodes, by Id. Finding one by its value would take time for all that it
+  // holds.
+  settled: List<Size>,
   // A node gets another ticket for each better way. That one comes out first, so the older ones are
   // left where they are, and skipped when their turn comes.
   queue: Queue,
@@ -24,6 +27,7 @@ pub type Frontier<N: Key + Copy + Owned, M: Owned> {
   deferred: Heap<Ticket>,
 }
   claim is_heap(@deferred.items(), goes_before)
+  claim every slot in @settled { slot < @entries.size }
 
   // No ticket is better than its node's way, and each waiting node has one that's as good.
   claim every ticket: Ticket {
@@ -54,16 +58,13 @@ pub type Frontier<N: Key + Copy + Owned, M: Owned> {
   }
 
 pub fn Frontier.new() -> Frontier<N, M> {
-  claim every node: N { result.entry(node) is none }
+  claim result.settled_count() == 0 and every node: N { result.entry(node) is none }
 
-  Frontier { entries: Map(), queue: Queue.new(), deferred: Heap() }
+  Frontier { entries: Map(), settled: [], queue: Queue.new(), deferred: Heap() }
 }
 
-pub fn Frontier.way_to(self, node: N) -> read Way<M> {
-  require @entries.has(node)
-
-  @entries[node].way
-}
+// The way to a settled node. Ids count the nodes in the order that they were settled.
+pub fn Frontier.way_to(self, id: Id) -> read Way<M> { @entries.value_at(@settled[id]).way }
 
 // Keeps this way if the node is new, or is waiting with a dearer one. It's kept even if it's over
 // the budget, since a later one may be higher.
@@ -89,6 +90,7 @@ pub fn Frontier.offer(
   }
 
   claim if (old self).entry(node)?.estimate is some(first) { @entry(node)?.estimate == first }
+  claim @has_same_ids(old self)
   claim if (old self).agrees_with(estimate) { @agrees_with(estimate) }
 
   var slot = @entries.size
@@ -168,8 +170,11 @@ pub fn Frontier.settle_next(edit self, budget: Size?) -> N? {
       and identical(@entry(node), Entry { ..entry, is_settled: true })
       and is_within(entry.way.cost, budget)
       and @waits_behind(node, budget else i128.max_value())
+      and @keeps_ids(old self)
+      and @has_id(node, (old self).settled_count())
+      and @settled_count() == (old self).settled_count() + 1
   } else {
-    @has_none_within(budget)
+    @has_none_within(budget) and @has_same_ids(old self)
   }
 
   while @queue.pop(budget) is some(ticket) {
@@ -178,6 +183,7 @@ pub fn Frontier.settle_next(edit self, budget: Size?) -> N? {
     edit entry = @entries.value_at(ticket.slot)
     if entry.is_settled { continue }
     entry.is_settled = true
+    @settled.push(ticket.slot)
     return @entries.key_at(ticket.slot)
   }
 
@@ -189,6 +195,23 @@ pub fn Frontier.settle_next(edit self, budget: Size?) -> N? {
 pub spec fn Entry.priority(self) -> Int { @way.cost + (@estimate else 0) }
 
 pub spec fn Frontier.entry(self, node: N) -> Entry<M>? { @entries.get(node) }
+
+pub spec fn Frontier.settled_count(self) -> Int { @settled.size }
+
+pub spec fn Frontier.has_id(self, node: N, id: Int) -> Bool {
+  0 <= id < @settled.size and @entries.position(node) == @settled[id]
+}
+
+// Whether the nodes that were settled earlier still have their Ids.
+spec fn Frontier.keeps_ids(self, earlier: Frontier<N, M>) -> Bool {
+  earlier.settled.is_prefix_of(@settled) and every node: N {
+    if earlier.entries.has(node) { @entries.position(node) == earlier.entries.position(node) }
+  }
+}
+
+spec fn Frontier.has_same_ids(self, earlier: Frontier<N, M>) -> Bool {
+  @settled == earlier.settled and @keeps_ids(earlier)
+}
 
 pub spec fn Frontier.is_waiting(self, node: N) -> Bool {
   @entry(node) is some(entry) and not entry.is_settled
@@ -223,7 +246,7 @@ pub spec fn Frontier.agrees_with(self, estimate: fn(N) -> Cost) -> Bool {
 
 // Whether all that has happened since is that waiting nodes were estimated.
 pub spec fn Frontier.has_same_ways(self, earlier: Frontier<N, M>) -> Bool {
-  every node: N {
+  @has_same_ids(earlier) and every node: N {
     if earlier.entry(node) is some(before) and before.estimate is none {
       @waits_with(node, before.way)
     } else {
@@ -234,7 +257,7 @@ pub spec fn Frontier.has_same_ways(self, earlier: Frontier<N, M>) -> Bool {
 
 // Whether all that has happened since is that nodes were added, and waiting ones got cheaper.
 pub spec fn Frontier.improves_on(self, earlier: Frontier<N, M>) -> Bool {
-  every node: N {
+  @has_same_ids(earlier) and every node: N {
     if earlier.entry(node) is some(before) {
       @entry(node) is some(after)
         and (identical(after, before)
