@@ -1,10 +1,7 @@
 # Notes
 
 ## Open questions
-- **Is it right that a higher budget brings back what a lower one left out?** The ticket speaks only of
-  waiting nodes and of edges that the walk meets from then on. But rules 2 and 11 need the earlier edges
-  too, and rule 13 forbids asking for them again. So a walk now keeps the cheapest way to each node that
-  was listed over its budget. That takes memory and time, even if its budget never changes.
+None.
 
 ## Rules that must always hold
 1. No node is yielded twice.
@@ -32,8 +29,8 @@
 14. A cheapest-first walk of a million nodes and four million edges takes seconds, whatever the
     graph's shape, and even if I change its budget after every node.
 15. No node is yielded at a cost that's over the budget in force at the time.
-16. A new budget is refused exactly if it's below the cost of a node that has been yielded, and then
-    nothing changes.
+16. A new budget is refused exactly if it's below the cost of a node that has been yielded, or if I
+    gave a first budget as the highest, and the new one is higher or is none. Then nothing changes.
 17. Changing the budget isn't an advance. It asks me nothing, and I can still prune or retry if I could
     before.
 

@@ -1,5 +1,5 @@
 import ./frontier { Frontier, Link, Way }
-import ./ticket { Cost, Rank, Total, is_within }
+import ./ticket { Cost, Rank, Total, is_no_higher, is_within }
 import ./tree { Tree, Visit }
 
 // An edge, as a successor function lists it.
@@ -20,6 +20,8 @@ pub type CheapestFirst<N: Key + Copy + Owned, M: Owned> {
   // How many of the tree's nodes the walk has gone on from. That's all, or all but the newest.
   expanded: Size,
   budget: Size?,
+  // The first budget, if the walk was told that it's also the highest.
+  ceiling: Size?,
   // The greatest cost that has been yielded. With an estimate, that needn't be the newest node's.
   dearest: Total,
   // The edges of each node that the walk has gone on from, by its Id. Only proofs see these.
@@ -47,8 +49,8 @@ pub type CheapestFirst<N: Key + Copy + Owned, M: Owned> {
   // Nothing has been made up.
   claim @has_real_ways()
 
-  // The budget allows all that has been yielded.
-  claim is_within(@dearest, @budget)
+  // The budget allows all that has been yielded, and nothing that's over the ceiling.
+  claim is_within(@dearest, @budget) and is_no_higher(@budget, @ceiling)
   claim every id in 0..@tree.size() { @cost_of(@tree.node(id)) <= @dearest }
   claim @dearest == 0 or any id in 0..@tree.size() { @cost_of(@tree.node(id)) == @dearest }
 
@@ -65,13 +67,21 @@ pub type CheapestFirst<N: Key + Copy + Owned, M: Owned> {
 
 // Begins a walk. The starts cost 0. With a budget, the walk yields only the nodes that cost at most
 // that much.
-pub fn CheapestFirst.new(starts: [N], budget: Size? = none) -> CheapestFirst<N, M> {
+//
+// `is_highest` says that no later budget will be higher than this one. With no budget, it makes no
+// difference.
+pub fn CheapestFirst.new(
+  starts: [N],
+  budget: Size? = none,
+  is_highest: Bool = false,
+) -> CheapestFirst<N, M> {
   CheapestFirst {
     tree: Tree.new(starts, none),
     frontier: Frontier.new(),
     starts,
     expanded: 0,
     budget,
+    ceiling: if is_highest { budget } else { none },
     dearest: 0,
     answers: proof_only([]),
   }
@@ -203,15 +213,19 @@ fn CheapestFirst.yield_cheapest(edit self) -> Arrival<N>? {
 }
 
 // Gives the walk a new budget, or takes it away, and returns true. If a node has been yielded at a
-// cost that's over it, this changes nothing and returns false.
+// cost that's over it, this changes nothing and returns false. So it does if the first budget is
+// the highest, and this one is higher, or is none.
 //
 // It isn't an advance. A higher budget brings back what a lower one left out, even if the walk was
 // over.
 pub fn CheapestFirst.set_budget(edit self, budget: Size?) -> Bool {
-  claim result == every id in 0..@tree.size() { is_within(@cost_of(@tree.node(id)), budget) }
+  claim result
+    == (is_no_higher(budget, @ceiling)
+      and every id in 0..@tree.size() { is_within(@cost_of(@tree.node(id)), budget) })
+
   claim identical(self, if result { CheapestFirst { ..old self, budget } } else { old self })
 
-  if not is_within(@dearest, budget) { return false }
+  if not is_within(@dearest, budget) or not is_no_higher(budget, @ceiling) { return false }
   @budget = budget
   true
 }
@@ -276,6 +290,8 @@ internal spec fn CheapestFirst.ways(self) -> Frontier<N, M> { @frontier }
 
 internal spec fn CheapestFirst.spending_limit(self) -> Size? { @budget }
 
+internal spec fn CheapestFirst.highest_budget(self) -> Size? { @ceiling }
+
 // Whether the walk has gone on from this node, or passed over it because it was pruned.
 internal spec fn CheapestFirst.has_left(self, node: N) -> Bool {
   @tree.find(node) is some(id) and id < @expanded
@@ -328,11 +344,14 @@ spec fn CheapestFirst.covers(self, node: N, cost: Int) -> Bool {
 
 // Whether all that the earlier walk had yielded is still here, unchanged.
 spec fn CheapestFirst.keeps(self, earlier: CheapestFirst<N, M>) -> Bool {
-  @budget == earlier.budget and @tree.keeps(earlier.tree) and every node: N {
-    if earlier.tree.has(node) {
-      identical(@frontier.entry(node), earlier.frontier.entry(node))
+  @budget == earlier.budget
+    and @ceiling == earlier.ceiling
+    and @tree.keeps(earlier.tree)
+    and every node: N {
+      if earlier.tree.has(node) {
+        identical(@frontier.entry(node), earlier.frontier.entry(node))
+      }
     }
-  }
 }
 
 // Whether the answers are those that this function gives. A pruned node counts as having no edges.

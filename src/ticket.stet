@@ -27,6 +27,11 @@ pub fn is_within(cost: Total, budget: Size?) -> Bool {
   if budget is some(most) { cost <= most } else { true }
 }
 
+// No budget at all counts as the highest.
+pub fn is_no_higher(budget: Size?, other: Size?) -> Bool {
+  if budget is some(most) { is_within(most, other) } else { other is none }
+}
+
 // Whether the second doesn't go before the first. No ticket at all counts as the last.
 pub spec fn is_no_later(first: Ticket?, second: Ticket?) -> Bool {
   second is none or first is some(a) and second is some(b) and not goes_before(b, a)

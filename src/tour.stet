@@ -6,6 +6,7 @@ pub data Atlas {
   graph: Map<Int, List<Step<Int, Int>>>,
   starts: List<Int>,
   budget: Size?,
+  is_highest: Bool,
   // The new budgets to try before each step.
   changes: List<List<Size?>>,
   pruned: Set<Int>,
@@ -77,6 +78,11 @@ pub fn tour(atlas: Atlas, steps: Size, goal: Int, rival: Trail) -> Tour {
   claim every arrival in result.arrivals { is_within_budget(result.budget, arrival.cost) }
   claim if atlas.changes.is_empty() { result.budget == atlas.budget }
 
+  // If the first budget is the highest, no change lets in a node that's over it.
+  claim if atlas.is_highest {
+    every arrival in result.arrivals { is_within_budget(atlas.budget, arrival.cost) }
+  }
+
   // Just the nodes that were yielded have routes. However far the walk has moved on, those are
   // real, and have the depth and the cost that the node came with.
   claim (result.route is not none) == any arrival in result.arrivals { arrival.node == goal }
@@ -110,8 +116,8 @@ pub fn tour(atlas: Atlas, steps: Size, goal: Int, rival: Trail) -> Tour {
   claim result.is_over or steps - atlas.changes.size <= result.arrivals.size <= steps
   claim if steps > places(atlas).size + atlas.changes.size { result.is_over }
 
-  var walk = CheapestFirst<Int, Int>.new(atlas.starts, atlas.budget), budget = atlas.budget
-  var arrivals = List<Arrival<Int>>(), is_over = false
+  var walk = CheapestFirst<Int, Int>.new(atlas.starts, atlas.budget, atlas.is_highest)
+  var budget = atlas.budget, arrivals = List<Arrival<Int>>(), is_over = false
   for step in 0..steps {
     invariant is_walk_of(walk, atlas) and walk.spending_limit() == budget
     invariant if atlas.changes.is_empty() { budget == atlas.budget }
@@ -240,6 +246,7 @@ fn advance(edit walk: CheapestFirst<Int, Int>, atlas: Atlas) -> Arrival<Int>? {
 spec fn is_walk_of(walk: CheapestFirst<Int, Int>, atlas: Atlas) -> Bool {
   tree = walk.memory()
   walk.agrees_with(node => edges_from(atlas, node))
+    and walk.highest_budget() == (if atlas.is_highest { atlas.budget } else { none })
     and walk.ways().agrees_with(node => estimate_of(atlas, node))
     and (every node: Int { tree.leads(none, node) == atlas.starts.has(node) })
     and every id in 0..tree.size() { tree.is_pruned(id) == atlas.pruned.has(tree.node(id)) }

@@ -221,6 +221,37 @@ test "a route that was over the budget for a while keeps its place in a tie" {
   expect trip.rest() == ["X 3", "Y 3"] and trip.walk.route_to("X")?.moves == ["ax"]
 }
 
+test "a walk whose first budget is its highest refuses a higher one, or none" {
+  var trip = Trip { roads: town(), walk: CheapestFirst.new(["A"], budget: 3, is_highest: true) }
+  expect trip.next() == "A 0" and trip.next() == "C 1"
+  expect not trip.walk.set_budget(4) and not trip.walk.set_budget(none)
+  expect trip.walk.can_prune()
+  expect trip.rest() == ["B 3"] and trip.walk.route_to("D") is none
+}
+
+test "a budget can be lowered and raised again, up to the highest" {
+  var trip = Trip { roads: town(), walk: CheapestFirst.new(["A"], budget: 3, is_highest: true) }
+  expect trip.next() == "A 0" and trip.next() == "C 1"
+  expect trip.walk.set_budget(1) and trip.rest() == []
+  expect not trip.walk.set_budget(4) and trip.rest() == []
+  expect trip.walk.set_budget(3) and trip.rest() == ["B 3"]
+  expect trip.walk.route_to("B")?.nodes == ["A", "C", "B"]
+  expect not trip.walk.set_budget(2) and trip.asked == ["A", "C", "B"]
+}
+
+test "the first budget isn't the highest unless the walk is told so" {
+  var trip = Trip { roads: town(), walk: CheapestFirst.new(["A"], budget: 3) }
+  expect trip.rest() == ["A 0", "C 1", "B 3"]
+  expect trip.walk.set_budget(none) and trip.rest() == ["D 4"]
+}
+
+test "with no first budget, calling it the highest makes no difference" {
+  var trip = Trip { roads: town(), walk: CheapestFirst.new(["A"], is_highest: true) }
+  expect trip.next() == "A 0" and trip.next() == "C 1"
+  expect trip.walk.set_budget(1) and trip.rest() == []
+  expect trip.walk.set_budget(none) and trip.rest() == ["B 3", "D 4"]
+}
+
 type Direction = right | up | left | down
 
 fn neighbors(square: (Int, Int)) -> List<Step<(Int, Int), Direction>> {

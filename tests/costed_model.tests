@@ -18,6 +18,7 @@ pub data Journey {
   roots: List<Node>,
   pruned: List<Node>,
   budget: Budget?,
+  is_highest: Bool = false,
   guesses: List<Guess>,
   // The new budgets to try before each advance. The walk goes on until they've all been tried.
   changes: List<List<Budget?>> = [],
@@ -28,6 +29,12 @@ pub fn Journey.starts(self) -> List<Int> { @roots.map(root => Int(root)) }
 pub fn Journey.prunes(self, node: Int) -> Bool { @pruned.any(each => each == node) }
 
 pub fn Journey.estimate(self, node: Int) -> Guess { @guesses.get(node) else 0 }
+
+// Whether this budget is over a first one that's also the highest.
+pub fn Journey.rules_out(self, budget: Budget?) -> Bool {
+  first = @budget else return false
+  @is_highest and (budget is none or budget is some(most) and most > first)
+}
 
 // The same journey, with its estimates lowered until they're fair.
 pub fn Journey.made_fair(self) -> Journey {
@@ -70,7 +77,7 @@ pub fn Journey.story(self) -> Story {
   loop {
     (advance, yielded) = (story.advances.size, story.trails())
     for budget in @changes.get(advance) else [] {
-      is_accepted = yielded.all(trail => affords(budget, trail.cost))
+      is_accepted = not @rules_out(budget) and yielded.all(trail => affords(budget, trail.cost))
       story.verdicts.push(is_accepted)
       if is_accepted { story.budget = budget }
     }

@@ -49,7 +49,7 @@ fn change_budget(edit walk: Walk, journey: Journey, edit story: Story) -> List<B
 // Walks to the end, and checks at each advance what was asked, and which nodes have which routes.
 // The first questions fail wherever `outages` is true, and each is retried.
 fn story_of(journey: Journey, outages: [Bool] = []) -> Story {
-  var walk = Walk.new(journey.starts(), journey.budget.map(budget => Size(budget)))
+  var walk = Walk.new(journey.starts(), journey.budget.map(most => Size(most)), journey.is_highest)
   var story = Story { budget: journey.budget }
   var due: Int? = none, questions = 0
   story.verdicts = change_budget(edit walk, journey, edit story)
@@ -106,6 +106,7 @@ fn busy_journey(seed: Int) -> Journey {
     changes: List.filled_by(rng.below(12), _ => {
       List.filled_by(rng.below(3), _ => Budget.of(rng.below(1 + rng.below(12))))
     }),
+    is_highest: rng.below(2) == 0,
   }
 }
 
@@ -131,6 +132,21 @@ test "its order and routes are the model's, whatever fails and whatever budgets 
 
 test "and so they are on busy graphs" (seed: Int, outages: List<Bool>) {
   check(busy_journey(seed), outages)
+}
+
+test "with a highest budget, it answers and asks as an ordinary walk does" (
+  seed: Int,
+  budget: Budget,
+  outages: List<Bool>,
+) {
+  capped = Journey { ..busy_journey(seed), budget, is_highest: true }
+  changes = capped.changes.map(budgets => budgets.filter(wanted => not capped.rules_out(wanted)))
+  story = story_of(capped, outages)
+  ordinary = story_of(Journey { ..capped, changes, is_highest: false }, outages)
+  expect story.advances == ordinary.advances and story.budget == ordinary.budget
+
+  // Unlike the Maps, these lists show the order of the questions within an advance.
+  expect story.estimated.entry_list() == ordinary.estimated.entry_list()
 }
 
 test "with every cost 1, its nodes and paths are those of breadth-first" (search: Search) {
