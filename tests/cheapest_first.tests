@@ -252,6 +252,28 @@ test "with no first budget, calling it the highest makes no difference" {
   expect trip.walk.set_budget(none) and trip.rest() == ["B 3", "D 4"]
 }
 
+// An endless chain, each of whose nodes also lists 400 dear ones.
+fn chain_with_detours(node: Int) -> List<Step<Int, Bool>> {
+  List.filled_by(401, edge => {
+    (target, cost) = if edge == 0 { (node + 1, 1) } else { (-(401 * node + edge), 200_000) }
+    Step { target, cost, move: true }
+  })
+}
+
+test "40 million routes that are over the highest budget take no memory" {
+  count = tasks.isolated(limits: tasks.Limits { memory: 50 << 20 }, () => {
+    var walk = CheapestFirst<Int, Bool>.new([0], budget: 100_000, is_highest: true), yielded = 0
+    while walk.next(chain_with_detours) is some(arrival) {
+      expect arrival.node == yielded
+      yielded += 1
+    }
+
+    yielded
+  })
+
+  expect count == 100_001
+}
+
 type Direction = right | up | left | down
 
 fn neighbors(square: (Int, Int)) -> List<Step<(Int, Int), Direction>> {
