@@ -20,8 +20,6 @@ pub type CheapestFirst<N: Key + Copy + Owned, M: Owned> {
   // How many of the tree's nodes the walk has gone on from. That's all, or all but the newest.
   expanded: Size,
   budget: Size?,
-  // The first budget, if the walk was told that it's also the highest.
-  ceiling: Size?,
   // The greatest cost that has been yielded. With an estimate, that needn't be the newest node's.
   dearest: Total,
   // The edges of each node that the walk has gone on from, by its Id. Only proofs see these.
@@ -50,7 +48,7 @@ pub type CheapestFirst<N: Key + Copy + Owned, M: Owned> {
   claim @has_real_ways()
 
   // The budget allows all that has been yielded, and nothing that's over the ceiling.
-  claim is_within(@dearest, @budget) and is_no_higher(@budget, @ceiling)
+  claim is_within(@dearest, @budget) and is_no_higher(@budget, @frontier.ceiling)
   claim every id in 0..@tree.size() { @cost_of(@tree.node(id)) <= @dearest }
   claim @dearest == 0 or any id in 0..@tree.size() { @cost_of(@tree.node(id)) == @dearest }
 
@@ -77,11 +75,10 @@ pub fn CheapestFirst.new(
 ) -> CheapestFirst<N, M> {
   CheapestFirst {
     tree: Tree.new(starts, none),
-    frontier: Frontier.new(),
+    frontier: Frontier.new(ceiling: if is_highest { budget } else { none }),
     starts,
     expanded: 0,
     budget,
-    ceiling: if is_highest { budget } else { none },
     dearest: 0,
     answers: proof_only([]),
   }
@@ -220,12 +217,12 @@ fn CheapestFirst.yield_cheapest(edit self) -> Arrival<N>? {
 // over.
 pub fn CheapestFirst.set_budget(edit self, budget: Size?) -> Bool {
   claim result
-    == (is_no_higher(budget, @ceiling)
+    == (is_no_higher(budget, @frontier.ceiling)
       and every id in 0..@tree.size() { is_within(@cost_of(@tree.node(id)), budget) })
 
   claim identical(self, if result { CheapestFirst { ..old self, budget } } else { old self })
 
-  if not is_within(@dearest, budget) or not is_no_higher(budget, @ceiling) { return false }
+  if not is_within(@dearest, budget) or not is_no_higher(budget, @frontier.ceiling) { return false }
   @budget = budget
   true
 }
@@ -290,8 +287,6 @@ internal spec fn CheapestFirst.ways(self) -> Frontier<N, M> { @frontier }
 
 internal spec fn CheapestFirst.spending_limit(self) -> Size? { @budget }
 
-internal spec fn CheapestFirst.highest_budget(self) -> Size? { @ceiling }
-
 // Whether the walk has gone on from this node, or passed over it because it was pruned.
 internal spec fn CheapestFirst.has_left(self, node: N) -> Bool {
   @tree.find(node) is some(id) and id < @expanded
@@ -345,7 +340,7 @@ spec fn CheapestFirst.covers(self, node: N, cost: Int) -> Bool {
 // Whether all that the earlier walk had yielded is still here, unchanged.
 spec fn CheapestFirst.keeps(self, earlier: CheapestFirst<N, M>) -> Bool {
   @budget == earlier.budget
-    and @ceiling == earlier.ceiling
+    and @frontier.ceiling == earlier.frontier.ceiling
     and @tree.keeps(earlier.tree)
     and every node: N {
       if earlier.tree.has(node) {

@@ -25,9 +25,18 @@ pub type Frontier<N: Key + Copy + Owned, M: Owned> {
   // The tickets of the nodes that have no estimate. They count it as 0, so the cheapest comes
   // first.
   deferred: Heap<Ticket>,
+  // The highest budget that the walk can ever have, if it was told one.
+  pub readonly ceiling: Size?,
 }
   claim is_heap(@deferred.items(), goes_before)
   claim every slot in @settled { slot < @entries.size }
+
+  // Nothing is kept that no budget could let in.
+  claim every slot in 0..@entries.size { is_within(@entries.value_at(slot).way.cost, @ceiling) }
+  claim every ticket in @deferred.items() { is_within(ticket.cost(), @ceiling) }
+  claim every ticket: Ticket {
+    if @queue.has(ticket) { is_within(ticket.cost(), @ceiling) }
+  }
 
   // No ticket is better than its node's way, and each waiting node has one that's as good.
   claim every ticket: Ticket {
@@ -57,10 +66,10 @@ pub type Frontier<N: Key + Copy + Owned, M: Owned> {
     }
   }
 
-pub fn Frontier.new() -> Frontier<N, M> {
+pub fn Frontier.new(ceiling: Size?) -> Frontier<N, M> {
   claim result.settled_count() == 0 and every node: N { result.entry(node) is none }
 
-  Frontier { entries: Map(), settled: [], queue: Queue.new(), deferred: Heap() }
+  Frontier { entries: Map(), settled: [], queue: Queue.new(), deferred: Heap(), ceiling }
 }
 
 // The way to a settled node. Ids count the nodes in the order that they were settled.

@@ -246,7 +246,7 @@ fn advance(edit walk: CheapestFirst<Int, Int>, atlas: Atlas) -> Arrival<Int>? {
 spec fn is_walk_of(walk: CheapestFirst<Int, Int>, atlas: Atlas) -> Bool {
   tree = walk.memory()
   walk.agrees_with(node => edges_from(atlas, node))
-    and walk.highest_budget() == (if atlas.is_highest { atlas.budget } else { none })
+    and walk.ways().ceiling == (if atlas.is_highest { atlas.budget } else { none })
     and walk.ways().agrees_with(node => estimate_of(atlas, node))
     and (every node: Int { tree.leads(none, node) == atlas.starts.has(node) })
     and every id in 0..tree.size() { tree.is_pruned(id) == atlas.pruned.has(tree.node(id)) }
