@@ -33,6 +33,8 @@ None.
     gave a first budget as the highest, and the new one is higher or is none. Then nothing changes.
 17. Changing the budget isn't an advance. It asks me nothing, and I can still prune or retry if I could
     before.
+18. A walk whose first budget is its highest answers and asks just as an ordinary one does with the
+    same accepted budgets, and keeps nothing for a route that's over its first budget.
 
 ## Other rules
 - Starts and successors are followed in the order that they're listed. One that's repeated is yielded

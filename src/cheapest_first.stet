@@ -66,8 +66,8 @@ pub type CheapestFirst<N: Key + Copy + Owned, M: Owned> {
 // Begins a walk. The starts cost 0. With a budget, the walk yields only the nodes that cost at most
 // that much.
 //
-// `is_highest` says that no later budget will be higher than this one. With no budget, it makes no
-// difference.
+// `is_highest` says that no later budget will be higher than this one, so the walk keeps nothing
+// for a route that's over it. With no budget, it makes no difference.
 pub fn CheapestFirst.new(
   starts: [N],
   budget: Size? = none,
@@ -331,10 +331,12 @@ spec fn CheapestFirst.has_real_ways(self) -> Bool {
   }
 }
 
-// Whether the walk has no use for a way of this cost: it has already gone on from the node, or the
-// way that's kept is as cheap.
+// Whether the walk has no use for a way of this cost: it has already gone on from the node, no
+// budget could let the way in, or the one that's kept is as cheap.
 spec fn CheapestFirst.covers(self, node: N, cost: Int) -> Bool {
-  @has_left(node) or (@frontier.entry(node) is some(entry) and entry.way.cost <= cost)
+  @has_left(node)
+    or (@frontier.ceiling is some(most) and cost > most)
+    or (@frontier.entry(node) is some(entry) and entry.way.cost <= cost)
 }
 
 // Whether all that the earlier walk had yielded is still here, unchanged.

@@ -76,7 +76,7 @@ pub fn Frontier.new(ceiling: Size?) -> Frontier<N, M> {
 pub fn Frontier.way_to(self, id: Id) -> read Way<M> { @entries.value_at(@settled[id]).way }
 
 // Keeps this way if the node is new, or is waiting with a dearer one. It's kept even if it's over
-// the budget, since a later one may be higher.
+// the budget, since a later one may be higher, but not if it's over the ceiling.
 pub fn Frontier.offer(
   edit self,
   node: N,
@@ -91,7 +91,9 @@ pub fn Frontier.offer(
     other == node or identical(@entry(other), (old self).entry(other))
   }
 
-  claim if (old self).entry(node) is some(known) {
+  claim if not is_within((old way).cost, @ceiling) {
+    identical(self, old self)
+  } else if (old self).entry(node) is some(known) {
     is_better = not known.is_settled and (old way).cost < known.way.cost
     if is_better { @waits_with(node, old way) } else { identical(@entry(node), known) }
   } else {
@@ -101,6 +103,8 @@ pub fn Frontier.offer(
   claim if (old self).entry(node)?.estimate is some(first) { @entry(node)?.estimate == first }
   claim @has_same_ids(old self)
   claim if (old self).agrees_with(estimate) { @agrees_with(estimate) }
+
+  if not is_within(way.cost, @ceiling) { return }
 
   var slot = @entries.size
   if @entries.position(node) is some(known) {
