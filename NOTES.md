@@ -13,12 +13,14 @@ None.
    walk needs them.
 6. A depth-first walk gives each edge its true kind, so it reports a back edge only if there's a
    cycle, and an unrestricted one always does if it can reach a cycle.
-7. No graph is so deep that it overflows my call stack. One node that's itself a recursive value,
-   nested millions deep, can.
-8. A walk of a finite graph comes to an end, and no call panics unless I prune at the wrong time.
+7. No graph is so deep that it overflows my call stack. But a node is its whole value. Each time that I
+   list it or ask about it, it may cost time for all that it holds, with a shared part counted each time
+   that it appears, and stack for how deeply it's nested. In some builds, a few thousand is too deep.
+8. A walk of a finite graph comes to an end, and no call panics unless I prune at the wrong time, give
+   a number that's out of range, or give a node that's nested too deeply.
 9. If my successor function fails and I retry, the walk does just what it would have done.
-10. A path, a route or a cycle costs me time in proportion to its length, and `next` doesn't copy a
-    node for each of its edges.
+10. A path, a route or a cycle takes time in proportion to its length, however large the frozen nodes
+    between its ends are. `next` doesn't copy a node for each edge out of it.
 11. With a fair estimate or none, a cheapest-first walk gives each node the least cost of any route
     that doesn't go on from a pruned node. When it's over, it has yielded exactly the nodes that have
     such a route within the budget that's then in force, whatever the budgets before it.
@@ -26,7 +28,7 @@ None.
     its nodes and add up to its cost. What I get for a node never changes.
 13. A cheapest-first walk asks for a node's successors at the advance after the one that yielded it,
     and once, unless I pruned it or the call failed. It asks for a node's estimate at most once.
-14. A cheapest-first walk of a million nodes and four million edges takes seconds, whatever the
+14. A cheapest-first walk of a million small nodes and four million edges takes seconds, whatever the
     graph's shape, and even if I change its budget after every node.
 15. No node is yielded at a cost that's over the budget in force at the time.
 16. A new budget is refused exactly if it's below the cost of a node that has been yielded, or if I
@@ -46,7 +48,6 @@ None.
 - It's too late to prune once the walk has been advanced, even if that call failed.
 - A limit or a budget is from 0 to 2^56, and any other panics. For none, leave it out.
 - A cost or an estimate that's out of range panics in the function that gave it.
-- `cycle_of` trusts that a back edge came from its walk, and doesn't check that the graph has it.
 - Pruning a node twice is the same as pruning it once.
 - Iterative deepening yields in the same order as breadth-first.
 - A node's estimate is asked for when it's first listed within the budget, which for a start is at the

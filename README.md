@@ -20,10 +20,45 @@ fn main() {
 }
 ```
 
+demo/main.stet solves two puzzles and orders a build.
+
+## Nodes
+
 A node can be an integer, a Text, or a tuple, list, optional, record or variant of those. It has to be
 able to be a Map's key, so it can't hold a float or a Set, and to own its data, so it can't hold a
-Str. Use a Text, or a float's `bits()`, which make 0.0 and -0.0 two nodes. demo/main.stet solves two
-puzzles and orders a build.
+Str. Use a Text, or a float's `bits()`, which make 0.0 and -0.0 two nodes.
+
+**A node is its whole value.** Each time that you list it or ask about it, it may cost time for all that
+it holds, with a shared part counted each time that it appears, and stack for how deeply it's nested.
+`Frozen` makes a node cheap to copy, but doesn't change that. So:
+
+- A node that holds its successors costs all that lies behind it, by every route. Forty build targets
+  that each hold the two before them take 16 seconds.
+- A large node costs its whole size for each edge into it, frozen or not.
+- **In some builds, such as WebAssembly, a nesting of a few thousand is too deep,** and overflows the
+  stack. A commit that holds its parent is nested as deep as its history, whatever the walk's limit.
+
+The way around is to walk names or numbers, and look the records up:
+
+```stet
+import me/walks { DepthFirst }
+
+data Target { command: Text, needs: List<Text> }
+
+fn main() {
+  // Each target needs the two before it, and holds only their names.
+  names = List.filled_by(45, n => "t{n}")
+  var targets = Map<Text, Target>()
+  for n, name in names {
+    targets[name] = Target { command: "make {name}", needs: names[..n].last_items(2) }
+  }
+
+  var walk = DepthFirst<Text>.new(["t44"])
+  while walk.next_event(name => targets[name].needs) is some(event) {
+    if event is :finish(name) { Console.print(targets[name].command) }  // make t0, and so on to t44
+  }
+}
+```
 
 ## The walks
 
@@ -52,13 +87,20 @@ Iterative deepening doesn't notice if a node's successors change between rounds.
 node twice, but it may miss nodes, and its paths may not be shortest.
 
 Every walk remembers each node that it has yielded, so iterative deepening saves no memory over
-breadth-first. Each of its rounds goes over all that it has seen, so a chain of n nodes takes about
-n²/2 steps. The other two take time in proportion to the nodes and edges that they meet. On one
-machine, 5 million nodes with 20 million edges took about 2 seconds by those two, and 5 seconds by
-iterative deepening, which also took 4 seconds on a chain of 20,000.
+breadth-first. **It's also slow on any deep graph,** since each round lists the starts again, and goes
+over all that it has seen. A chain of n nodes takes about n²/2 steps. On one machine, a chain of 20,000
+took 4 seconds, and a grid of 500 by 500 took 16, against 0.024 breadth first.
 
-`path_to` and `cycle_of` take time in proportion to what they return. Each edge from `next_event`
-holds a copy of its source, so if a large node has many edges, make your nodes `Frozen`.
+With [small nodes](#nodes), the other two take time in proportion to the nodes and edges that they meet.
+A shallow graph of 5 million nodes and 20 million edges took about 2 seconds by those two, and 5 seconds
+by iterative deepening.
+
+`path_to`, `cycle_of` and `route_to` pay for the node or the edge that you ask about, and then only to
+copy what they return. So they take time in proportion to its length, however large the frozen nodes
+between its ends are. A large node or move that isn't `Frozen` is copied whole.
+
+Each edge from `next_event` holds a copy of its source, so freezing also helps if a large node has many
+edges *out* of it. It doesn't help with edges into one.
 
 ## Edges and cycles
 
@@ -95,6 +137,9 @@ fn main() {
 
 The edges of a node that's pruned or at the limit are never seen. So either can hide a cycle, or let a
 node finish before one that it leads to.
+
+`cycle_of` trusts that its edge came from the same walk. Given a back edge from another walk, or one that
+you made up, it may return a cycle that your graph doesn't have.
 
 ## Cheapest first
 
@@ -137,7 +182,7 @@ It has `prune`, `can_prune` and `path_to` as the other walks do, and these:
 | `new(starts, budget: n)` | Begins a walk. The starts cost 0. The budget is the greatest cost to yield, from 0 to 2^56, and is optional. There's no depth limit. |
 | `next(successors, estimate: f)` | Yields an `Arrival { node, depth, cost }`, or none when the walk is over. The estimate is optional. If `successors` fails then so does `next`, and you can call it again to retry. |
 | `set_budget(n)` | Gives the walk a [new budget](#changing-the-budget), or `none`, and returns whether it was accepted. |
-| `route_to(node)` | Returns a `Route { nodes, moves, cost }` from a start to this node, or none if it hasn't been yielded. It never changes, and takes time in proportion to its length. |
+| `route_to(node)` | Returns a `Route { nodes, moves, cost }` from a start to this node, or none if it hasn't been yielded. It never changes, and is about as quick as a path. |
 
 The walk asks for a node's successors once, at the advance after the one that yielded it, unless you
 pruned it. It asks even if the node has used the whole budget, since a free edge may leave it.
@@ -156,7 +201,7 @@ next to be yielded has the least cost plus estimate. Ties go to the lower estima
 whose route was found first. Starts and edges are found in the order listed, the starts before any edge.
 
 The walk remembers each node that was listed, even over the budget, and keeps a second copy of each that
-it yields. On one machine, a million nodes with four million edges took from 0.5 to 7 seconds, by the
+it yields. On one machine, a million small nodes with four million edges took from 0.5 to 7 seconds, by the
 graph's shape (test/large.stet). A move can't borrow, so use a Text in place of a Str.
 
 ### Changing the budget
@@ -233,7 +278,8 @@ stays within the limit, and doesn't go on from a pruned node.
 
 **All four walks,** even if the successor function fails, or the graph changes between calls:
 
-- Every call ends, and none overflows the stack. A walk can still run out of memory.
+- Every call ends, and none overflows the stack, however deep the graph is. That's for Int nodes: a
+  [deeply nested node](#nodes) can overflow it. A walk can still run out of memory.
 - A call panics only if your own function does, if you `prune` when `can_prune` is false, or if a number
   that you give is out of range. So a limit or a budget that's negative, or over 2^56, panics:
   `set_budget` doesn't return false for it.
@@ -241,14 +287,14 @@ stays within the limit, and doesn't go on from a pruned node.
 
 ### What `stet add` reports
 
-It says that the package has 1 call of `panic`, 31 unproved guards and 5 loops that may not terminate,
-because it doesn't prove a package's claims. The `panic` is in `route_to`, the guards are mostly lookups
-of a node or of a place in a queue, and sums of depths or costs, and the loops are in
-`IterativeDeepening.next` and the cheapest-first walk's queues. The proofs above rule them all out for Ints.
+It says that the package has 28 unproved guards and 6 loops that may not terminate, because it doesn't
+prove a package's claims. The guards are mostly lookups of a node or of a place in a queue, and sums of
+depths or costs, and the loops are in `IterativeDeepening.next`, `route_to` and the cheapest-first walk's
+queues. The proofs above rule them all out for Ints.
 To rule them out for your own nodes and successors, put `claim never panics`
 and `claim terminates` on a function of yours that calls `next`. Give each kind of walk its own function,
 since one that calls several may not be proved. test/importer.sh does this for Text nodes, which takes
-about a minute.
+about a minute. `never panics` is refused for nodes of a recursive type, since one may be nested too deeply.
 
 ## What's only tested
 
@@ -266,8 +312,9 @@ These are tested with examples, and most of them against plain models on generat
 - A walk that's retried after a failure asks about the same node, and then does just what it would have
   done, wherever the failure came. `next` and `next_event` can be mixed in any way.
 - `prune` panics when `can_prune` is false. That's checked on every call.
-- The work that a walk does grows no faster than the nodes that it's given and gives back, on seven
-  shapes of graph (test/scaling.py). That allows for a cheapest-first walk's queue, which adds a
+- The work that a walk does grows no faster than the whole size of the nodes that you list or ask about,
+  plus a copy of each that it gives back. That's tried on eight shapes of graph, with large nodes both
+  plain and frozen (test/scaling.py), and allows for a cheapest-first walk's queue, which adds a
   logarithm. That walk also gets through a million nodes, on eight shapes (test/large.stet). Both
   include a budget that changes after every node.
 - Endless graphs, and nodes and moves other than Ints, in a few examples.

@@ -7,6 +7,10 @@
 //     while walk.next(n => [n + 1, n * 2]) is some(visit) {
 //       if visit.node == 10 { break }
 //     }
+//
+// A node is its whole value. Each time that it's listed or asked about, it may cost time for all
+// that it holds, frozen or not, and stack for how deeply it's nested. So if your records are large,
+// or hold each other, walk their names or numbers.
 
 pub module
 

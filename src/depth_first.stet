@@ -93,7 +93,7 @@ pub fn DepthFirst.next<N: Key + Copy + Owned, E>(
 
 // Like `next`, but also stops at each edge, and at each node that the walk backs out of. The two
 // can be mixed. The edges of a node that's pruned or at the limit are never seen. Each edge holds a
-// copy of its source, so put a large node in a `Frozen`.
+// copy of its source, so put a large node in a `Frozen` if many edges leave it.
 pub fn DepthFirst.next_event<N: Key + Copy + Owned, E>(
   edit self,
   successors: fn(N) -> List<N> fails E,

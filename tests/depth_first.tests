@@ -231,6 +231,24 @@ test "a made-up back edge has no cycle unless its target is on the path to its s
   expect walk.cycle_of(Edge { source, target, kind: :back }) is none
 }
 
+data Target { needs: List<Text> }
+
+test "build targets that share their needs can be walked by name" {
+  names = List.filled_by(45, number => "t{number}")
+  var targets = Map<Text, Target>()
+  for number, name in names {
+    targets[name] = Target { needs: names[..number].last_items(2) }
+  }
+
+  var walk = DepthFirst<Text>.new(["t44"]), kinds = List<EdgeKind>(), finished = List<Text>()
+  while walk.next_event(name => targets[name].needs) is some(event) {
+    if event is :edge(edge) { kinds.push(edge.kind) }
+    if event is :finish(name) { finished.push(name) }
+  }
+
+  expect kinds.size == 87 and not kinds.has(:back) and finished == names
+}
+
 test "200,000 short cycles along one route can all be listed" {
   var walk = DepthFirst.new([0]), cycles = 0
   while walk.next_event(n => if n < 200_000 { [n + 1, max(n - 1, 0)] } else { [] }) is some(event) {
