@@ -180,6 +180,7 @@ It has `prune`, `can_prune` and `path_to` as the other walks do, and these:
 | Call | What it does |
 |-|-|
 | `new(starts, budget: n)` | Begins a walk. The starts cost 0. The budget is the greatest cost to yield, from 0 to 2^56, and is optional. There's no depth limit. |
+| `new(starts, budget: n, is_highest: true)` | Begins a walk whose [first budget is also its highest](#a-highest-budget), which saves memory. |
 | `next(successors, estimate: f)` | Yields an `Arrival { node, depth, cost }`, or none when the walk is over. The estimate is optional. If `successors` fails then so does `next`, and you can call it again to retry. |
 | `set_budget(n)` | Gives the walk a [new budget](#changing-the-budget), or `none`, and returns whether it was accepted. |
 | `route_to(node)` | Returns a `Route { nodes, moves, cost }` from a start to this node, or none if it hasn't been yielded. It never changes, and is about as quick as a path. |
@@ -200,15 +201,16 @@ too high.
 next to be yielded has the least cost plus estimate. Ties go to the lower estimate, and then to the node
 whose route was found first. Starts and edges are found in the order listed, the starts before any edge.
 
-The walk remembers each node that was listed, even over the budget, and keeps a second copy of each that
-it yields. On one machine, a million small nodes with four million edges took from 0.5 to 7 seconds, by the
-graph's shape (test/large.stet). A move can't borrow, so use a Text in place of a Str.
+The walk remembers each node that was listed, even over the budget, unless you give it a
+[highest budget](#a-highest-budget). It keeps a second copy of each that it yields. On one machine, a
+million small nodes with four million edges took from 0.5 to 7 seconds, by the graph's shape
+(test/large.stet). A move can't borrow, so use a Text in place of a Str.
 
 ### Changing the budget
 
 Call `set_budget` at any time, as often as you like. The new budget has the same range as the first, and
-may be lower, higher or `none`. With the roads above, this finds the places that cost at most 1 more
-than C:
+may be lower, higher or `none`, up to any [highest budget](#a-highest-budget). With the roads above, this
+finds the places that cost at most 1 more than C:
 
 ```stet
 var walk = CheapestFirst<Text, Text>.new(["A"])
@@ -229,9 +231,27 @@ _ = walk.set_budget(none)  // The walk can now go on, to B for 3 and D for 4.
 - It isn't an advance, and asks you nothing. If you could prune or retry before it, you still can.
 - It takes constant time, and adds only a logarithm to the walk's work for each node and edge. Setting
   a budget that left nothing out after each of a million nodes cost next to nothing. Swinging between
-  the least allowed and none at every advance took up to twice as long.
+  the least allowed and none at every advance took up to twice as long, and a random budget after each
+  node up to nine times, or 14 seconds.
 
 The other three walks keep the limit that they began with.
+
+### A highest budget
+
+A walk can't foresee a higher budget, so it keeps a route to every node that it has left out. **If you'll
+never raise the budget past the first one, say so as you begin:**
+
+```stet
+var walk = CheapestFirst<Text, Text>.new(["A"], budget: 3, is_highest: true)
+```
+
+The walk then keeps nothing for a route that's over that budget. That matters most where many edges lead
+beyond it. On a chain of 100,001 nodes that each list 400 others over the budget, it takes 16 MB in place
+of 5 GB.
+
+In return, `set_budget` refuses a higher budget, or `none`: it returns false, and nothing changes. Up to
+the first budget, you can still lower and raise it, and the walk answers and asks just as an ordinary one
+does. With no first budget, `is_highest` makes no difference.
 
 ## What's proved
 
@@ -262,8 +282,9 @@ stays within the limit, and doesn't go on from a pruned node.
 - Each node that's yielded finishes once, and after the targets of its reported edges, other than back
   edges. So with no limit, no pruning and no back edge, a build can go in the order that they finish.
 
-**A cheapest-first walk,** with any estimate and any changes of budget, after any number of steps
-(src/tour.stet). Here a route doesn't go on from a pruned node, and the budget is the one in force.
+**A cheapest-first walk,** with any estimate and any changes of budget, with or without a highest one,
+after any number of steps (src/tour.stet). Here a route doesn't go on from a pruned node, and the budget is
+the one in force.
 
 - The walk comes to an end once its budget stops changing. No node is yielded twice, or at a cost
   that's over the budget.
@@ -273,8 +294,11 @@ stays within the limit, and doesn't go on from a pruned node.
 - With a fair estimate, such as 0 for every node, no other route is cheaper.
 - A walk that's over has yielded every node that a route can reach within the budget, unless it has
   both a budget and an unfair estimate.
-- `set_budget` refuses a budget exactly if a node was yielded at a higher cost. It then changes nothing,
-  and otherwise changes only the budget.
+- `set_budget` refuses a budget exactly if a node was yielded at a higher cost, or the walk has a highest
+  budget and this one is over it or is `none`. It then changes nothing, and otherwise changes only the
+  budget.
+- A walk with a highest budget yields no node that's over it, and keeps no route that is
+  (src/frontier.stet).
 
 **All four walks,** even if the successor function fails, or the graph changes between calls:
 
@@ -306,6 +330,8 @@ These are tested with examples, and most of them against plain models on generat
   nodes and moves never change, and that leaving the estimate out makes it 0.
 - A cheapest-first walk asks for a node's successors at the next advance, and for its estimate at most
   once, when it's first within the budget. A cost, an estimate or a budget that's out of range panics.
+- A walk with a highest budget gives the same answers, and asks the same questions in the same order, as
+  an ordinary one with the same accepted budgets. It walks the chain above within 50 MB.
 - Which route a depth-first walk takes, and so which nodes its limit makes it miss.
 - Successors are asked for only when they're needed, and never for a node that's pruned or at the
   limit. Iterative deepening lets their order change.
