@@ -216,9 +216,11 @@ fn CheapestFirst.yield_cheapest(edit self) -> Arrival<N>? {
 // It isn't an advance. A higher budget brings back what a lower one left out, even if the walk was
 // over.
 pub fn CheapestFirst.set_budget(edit self, budget: Size?) -> Bool {
-  claim result
-    == (is_no_higher(budget, @frontier.ceiling)
-      and every id in 0..@tree.size() { is_within(@cost_of(@tree.node(id)), budget) })
+  claim if @frontier.ceiling is some(highest) and not (budget is some(most) and most <= highest) {
+    not result
+  } else {
+    result == every id in 0..@tree.size() { is_within(@cost_of(@tree.node(id)), budget) }
+  }
 
   claim identical(self, if result { CheapestFirst { ..old self, budget } } else { old self })
 
