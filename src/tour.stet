@@ -227,6 +227,12 @@ fn advance(edit walk: CheapestFirst<Int, Int>, atlas: Atlas) -> Arrival<Int>? {
       and walk.cost_of(before.node(id)) == (old walk).cost_of(before.node(id))
   }
 
+  claim every node: Int {
+    if walk.memory().find(node) is some(id) and id < before.size() {
+      before.find(node) == id and walk.cost_of(node) == (old walk).cost_of(node)
+    }
+  }
+
   claim if result is some(arrival) {
     walk.memory().size() == before.size() + 1
       and walk.memory().find(arrival.node) == before.size()
