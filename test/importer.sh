@@ -11,7 +11,7 @@ cd "$scratch/importer"
 stet add "$package" me/walks >/dev/null
 
 cat >src/main.stet <<'END'
-import me/walks { BreadthFirst, CheapestFirst, DepthFirst, IterativeDeepening, Step }
+import me/walks { BreadthFirst, CheapestFirst, DepthFirst, Edge, IterativeDeepening, Step }
 
 type Graph = Map<Text, List<Text>>
 
@@ -38,6 +38,14 @@ fn step_iterative_deepening(edit walk: IterativeDeepening<Text>, graph: Graph) {
   _ = walk.next(name => successors(graph, name))
 }
 
+fn find_path_and_cycle(walk: DepthFirst<Text>, edge: Edge<Text>) {
+  claim never panics
+  claim terminates
+
+  _ = walk.path_to(edge.source)
+  _ = walk.cycle_of(edge)
+}
+
 type Roads = Map<Text, List<Step<Text, F64>>>
 
 fn step_cheapest_first(edit walk: CheapestFirst<Text, F64>, roads: Roads) {
@@ -46,6 +54,13 @@ fn step_cheapest_first(edit walk: CheapestFirst<Text, F64>, roads: Roads) {
 
   _ = walk.set_budget(40)
   _ = walk.next(name => roads.get(name) else [])
+}
+
+fn find_route(walk: CheapestFirst<Text, F64>, goal: Text) {
+  claim never panics
+  claim terminates
+
+  _ = walk.route_to(goal)
 }
 
 fn main() {
@@ -57,6 +72,8 @@ fn main() {
   step_depth_first(edit depth_first, Map())
   step_iterative_deepening(edit iterative_deepening, Map())
   step_cheapest_first(edit cheapest_first, Map())
+  find_path_and_cycle(depth_first, Edge { source: "a", target: "a", kind: :back })
+  find_route(cheapest_first, "a")
 }
 END
 
