@@ -319,7 +319,7 @@ queues. The proofs above rule them all out for Ints.
 To rule them out for your own nodes and successors, put `claim never panics` and `claim terminates` on a
 function of yours that calls the walk. That covers only the calls that it makes, so a proof of `next` says
 nothing of `route_to`. Give each kind of walk its own function, since one that calls several may not be
-proved. test/importer.sh does this for `next`, `set_budget`, `path_to`, `cycle_of` and `route_to` on Text
+proved. slow/importer.sh does this for `next`, `set_budget`, `path_to`, `cycle_of` and `route_to` on Text
 nodes, which takes about a minute. `never panics` is refused for nodes of a recursive type, since one may
 be nested too deeply.
 

@@ -1,6 +1,8 @@
 #!/bin/sh
 # Follows README's advice as an importer would: proves, for nodes and successors of its own, that
 # the package's calls end and don't panic. The package's own proofs can pass while these don't.
+#
+# With no cache it takes over a minute, so the gate leaves it out. Run it from the package's top.
 set -eu
 
 package=$PWD
