@@ -63,3 +63,16 @@ pub fn Walk.path_to(self, node: N) -> List<N>? {
     :cheapest_first(walk) => walk.path_to(node)
   }
 }
+
+// 1 leads to none, which leads back to 1.
+pub fn through_none(node: Int?) -> List<Int?> {
+  if node is none { [1] } else { [none] }
+}
+
+test "a node can be an optional that's none" {
+  var walk = Walk<Int?>.new(each(Strategy.all), [1])
+  expect walk.next(through_none) == Visit<Int?> { node: 1, depth: 0 }
+  expect walk.next(through_none) == Visit<Int?> { node: none, depth: 1 }
+  expect walk.next(through_none) is none
+  expect (try walk.path_to(none)) == [1, none]
+}

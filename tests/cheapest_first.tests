@@ -70,6 +70,17 @@ test "a pruned node is never asked about, and what lies behind it is reached ano
   expect trip.walk.route_to("D")?.moves == ["ab", "bd"]
 }
 
+test "pruning a copy of a walk leaves the original as it was" {
+  var original = Trip { roads: town() }
+  expect original.next() == "A 0" and original.next() == "C 1"
+  var pruned = copy original
+  pruned.walk.prune()
+  expect pruned.rest() == ["B 4", "D 5"] and pruned.asked == ["A", "B", "D"]
+  expect pruned.walk.path_to("D") == ["A", "B", "D"]
+  expect original.rest() == ["B 3", "D 4"] and original.asked == ["A", "C", "B", "D"]
+  expect original.walk.path_to("D") == ["A", "C", "B", "D"]
+}
+
 test "a walk carries on from where its successor function failed" {
   var trip = Trip { roads: town() }
   expect trip.next() == "A 0" and trip.next() == "C 1"
@@ -178,6 +189,17 @@ test "a failure can still be retried after a change of budget" {
   expect trip.rest() == ["B 3"] and trip.asked == ["A", "C", "C", "B"]
 }
 
+test "a node that a higher budget lets in isn't estimated by an advance that fails" {
+  var trip = Trip { roads: town(), walk: CheapestFirst.new(["A"], budget: 1) }
+  expect trip.next() == "A 0" and trip.next() == "C 1"
+  expect trip.walk.set_budget(4)
+  trip.is_down = true
+  expect trip.next() fails Unavailable {}
+  expect trip.estimated == ["A", "C"]
+  trip.is_down = false
+  expect trip.rest() == ["B 3", "D 4"] and trip.estimated == ["A", "C", "B", "D"]
+}
+
 test "a node that's over a new budget doesn't hide a cheaper one behind it" {
   var trip = Trip { roads: [road("A", "G", 4), road("A", "P", 6), road("A", "Q", 1)] }
   trip.estimates["Q"] = 9
@@ -237,6 +259,18 @@ test "a budget can be lowered and raised again, up to the highest" {
   expect trip.walk.set_budget(3) and trip.rest() == ["B 3"]
   expect trip.walk.route_to("B")?.nodes == ["A", "C", "B"]
   expect not trip.walk.set_budget(2) and trip.asked == ["A", "C", "B"]
+}
+
+test "a highest budget of 0 follows free edges, and never estimates what lies beyond them" {
+  var trip = Trip {
+    roads: [road("A", "C", 1), road("A", "B", 0), road("B", "C", 0), road("C", "D", 1)],
+    walk: CheapestFirst.new(["A"], budget: 0, is_highest: true),
+  }
+
+  expect trip.rest() == ["A 0", "B 0", "C 0"] and trip.walk.path_to("C") == ["A", "B", "C"]
+  expect not trip.walk.set_budget(1)
+  expect trip.walk.set_budget(0) and trip.rest() == []
+  expect trip.asked == ["A", "B", "C"] and trip.estimated == ["A", "B", "C"]
 }
 
 test "the first budget isn't the highest unless the walk is told so" {

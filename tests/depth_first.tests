@@ -1,4 +1,5 @@
 import walks { DepthFirst, Edge, EdgeKind, Event, Visit }
+import ./any_walk { through_none }
 import ./model { Graph, Node, Search }
 
 data Unavailable {}
@@ -61,6 +62,15 @@ fn nodes(graph: Graph, start: Int, limit: Size? = none) -> List<Int> {
   found
 }
 
+fn depths(graph: Graph, starts: [Int], limit: Size) -> List<(Int, Int)> {
+  var walk = DepthFirst.new(starts, limit), found = List<(Int, Int)>()
+  while walk.next(node => graph.successors(node)) is some(visit) {
+    found.push((visit.node, visit.depth))
+  }
+
+  found
+}
+
 test "each reachable node is yielded once" (graph: Graph, start: Node) {
   expect nodes(graph, start).sorted() == graph.distances([start]).keys().sorted()
 }
@@ -89,6 +99,12 @@ test "a limit counts along the route taken, so it can miss a node that has a sho
   graph = Graph { edges: [(0, 1), (0, 2), (1, 2), (2, 3)] }
   expect nodes(graph, 0, limit: 2) == [0, 1, 2]
   expect nodes(graph, 0, limit: 3) == [0, 1, 2, 3]
+}
+
+test "a start that has already been reached keeps its depth, and doesn't get the whole limit" {
+  chain = Graph { edges: [(0, 1), (1, 2)] }
+  expect depths(chain, [0, 1], limit: 1) == [(0, 0), (1, 1)]
+  expect depths(chain, [1, 0], limit: 1) == [(1, 0), (2, 1), (0, 0)]
 }
 
 test "a walk carries on from where its successor function failed" {
@@ -229,6 +245,16 @@ test "a made-up back edge has no cycle unless its target is on the path to its s
   while walk.next(n => if n < 2 { [2 * n + 1, 2 * n + 2] } else { [] }) is not none {}
   (source, target) = each((1, 2), (3, 2), (0, 3), (2, 3), (9, 0), (3, 9))
   expect walk.cycle_of(Edge { source, target, kind: :back }) is none
+}
+
+test "a cycle can go through a node that's none" {
+  var walk = DepthFirst<Int?>.new([1]), found = List<Edge<Int?>>()
+  while walk.next_event(through_none) is some(event) {
+    if event is :edge(edge) { found.push(edge) }
+  }
+
+  expect found.map(edge => edge.kind) == [:tree, :back]
+  expect (try walk.cycle_of(found[1])) == [1, none]
 }
 
 data Target { needs: List<Text> }
