@@ -311,9 +311,9 @@ the one in force.
 
 ### What `stet add` reports
 
-It says that the package has 28 unproved guards and 6 loops that may not terminate, because it doesn't
+It says that the package has 29 unproved guards and 5 loops that may not terminate, because it doesn't
 prove a package's claims. The guards are mostly lookups of a node or of a place in a queue, and sums of
-depths or costs, and the loops are in `IterativeDeepening.next`, `route_to` and the cheapest-first walk's
+depths or costs, and the loops are in `IterativeDeepening.next` and the cheapest-first walk's
 queues. The proofs above rule them all out for Ints.
 
 To rule them out for your own nodes and successors, put `claim never panics` and `claim terminates` on a

@@ -18,6 +18,7 @@ import ./src/breadth_first
 import ./src/cheapest_first
 import ./src/depth_first
 import ./src/iterative_deepening
+import ./src/routes
 import ./src/ticket
 import ./src/tree
 
@@ -53,7 +54,7 @@ pub type Step<N, M> = cheapest_first.Step<N, M>
 pub type Cost = ticket.Cost
 
 // What `CheapestFirst.next` yields: a `node`, its `depth`, and the total `cost` of its route.
-pub type Arrival<N> = cheapest_first.Arrival<N>
+pub type Arrival<N> = routes.Arrival<N>
 
 // What `CheapestFirst.route_to` returns: its `nodes`, the `moves` between them, and its `cost`.
-pub type Route<N, M> = cheapest_first.Route<N, M>
+pub type Route<N, M> = routes.Route<N, M>

@@ -1,67 +1,65 @@
-import ./frontier { Frontier, Link, Way }
+import ./frontier { Frontier }
+import ./routes { Arrival, Link, Route, Routes, Way }
 import ./ticket { Cost, Rank, Total, is_no_higher, is_within }
-import ./tree { Tree, Visit }
+import ./tree { Id }
 
 // An edge, as a successor function lists it.
 pub data Step<N, M> { target: N, cost: Cost, move: M }
 
-// A node that the walk has yielded, with the number of edges on its route, and their total cost.
-pub data Arrival<N> { node: N, depth: Size, cost: Total }
-
-// The nodes from a start to a goal, including both, the moves between them, and their total cost.
-pub data Route<N, M> { nodes: List<N>, moves: List<M>, cost: Total }
-
 // A walk that yields the cheapest nodes first. It asks for a node's successors at most once.
 pub type CheapestFirst<N: Key + Copy + Owned, M: Owned> {
-  tree: Tree<N>,
+  // A node's way is in the frontier while it waits, and in the routes once it's yielded.
   frontier: Frontier<N, M>,
+  routes: Routes<N, M>,
   // The starts, until the first advance offers them to the frontier.
   starts: List<N>,
-  // How many of the tree's nodes the walk has gone on from. That's all, or all but the newest.
-  expanded: Size,
+  // The node whose successors the next advance asks for. That's the newest one, until the walk has
+  // gone on from it or it's pruned.
+  due: Id?,
+  // Whether the last advance yielded a node.
+  is_paused: Bool,
   budget: Size?,
   // The greatest cost that has been yielded. With an estimate, that needn't be the newest node's.
   dearest: Total,
-  // The edges of each node that the walk has gone on from, by its Id. Only proofs see these.
-  answers: ProofOnly<List<List<Step<N, M>>>>,
+  // Only proofs see these two: every start, and the edges of each node that the walk has gone on
+  // from.
+  all_starts: ProofOnly<List<N>>,
+  answers: ProofOnly<SpecMap<Id, List<Step<N, M>>>>,
 }
-  claim @tree.limit is none and @answers.size == @expanded
-  claim @expanded <= @tree.size() <= @expanded + 1
-  claim if @tree.can_prune { @expanded < @tree.size() }
-  claim @starts.is_empty() or @tree.size() == 0
-  claim every start in @starts { @tree.leads(none, start) }
+  claim @starts.is_empty() or @routes.size() == 0
 
-  // The tree has just the nodes that are settled, and gives them the parents that their ways do.
+  // The frontier finds each yielded node among the routes, and no other.
+  claim every id in 0..@routes.size() { @frontier.id_of(@routes.node(id)) == id }
   claim every node: N {
-    @tree.has(node) == (@frontier.entry(node) is some(entry) and entry.is_settled)
+    if @frontier.id_of(node) is some(id) { id < @routes.size() and @routes.node(id) == node }
   }
-
-  claim every id in 0..@tree.size() {
-    @frontier.entry(@tree.node(id)) is some(entry) and entry.way.link?.parent == @tree.parent(id)
-  }
-
-  // The two agree on each node's Id.
-  claim @frontier.settled_count() == @tree.size()
-  claim every id in 0..@tree.size() { @frontier.has_id(@tree.node(id), id) }
 
   // Nothing has been made up.
+  claim every start in @starts { @is_start(start) }
   claim @has_real_ways()
+  claim every id in 0..@routes.size() { @is_real(@routes.node(id), @routes.way(id), id) }
 
   // The budget allows all that has been yielded, and nothing that's over the ceiling.
   claim is_within(@dearest, @budget) and is_no_higher(@budget, @frontier.ceiling)
-  claim every id in 0..@tree.size() { @cost_of(@tree.node(id)) <= @dearest }
-  claim @dearest == 0 or any id in 0..@tree.size() { @cost_of(@tree.node(id)) == @dearest }
+  claim every id in 0..@routes.size() { @routes.cost(id) <= @dearest }
+  claim @dearest == 0 or any id in 0..@routes.size() { @routes.cost(id) == @dearest }
 
   // Nothing has been dropped.
   claim every node: N {
-    if @tree.leads(none, node) { @starts.has(node) or @covers(node, 0) }
+    if @is_start(node) { @starts.has(node) or @covers(node, 0) }
   }
 
   claim every id, answer in @answers {
-    every step in answer { @covers(step.target, @cost_of(@tree.node(id)) + step.cost) }
+    id < @routes.size()
+      and every step in answer { @covers(step.target, @routes.cost(id) + step.cost) }
   }
 
-  claim if @expanded < @tree.size() { @frontier.waits_behind(@tree.node(@expanded), @dearest) }
+  // The node that's due beat all that were waiting.
+  claim if @due is some(id) {
+    id == @routes.size() - 1
+      and not @answers.has(id)
+      and @frontier.waits_behind(@routes.node(id), @routes.cost(id), @dearest)
+  }
 
 // Begins a walk. The starts cost 0. With a budget, the walk yields only the nodes that cost at most
 // that much.
@@ -74,13 +72,15 @@ pub fn CheapestFirst.new(
   is_highest: Bool = false,
 ) -> CheapestFirst<N, M> {
   CheapestFirst {
-    tree: Tree.new(starts, none),
     frontier: Frontier.new(ceiling: if is_highest { budget } else { none }),
+    routes: Routes.new(),
     starts,
-    expanded: 0,
+    due: none,
+    is_paused: false,
     budget,
     dearest: 0,
-    answers: proof_only([]),
+    all_starts: proof_only(starts),
+    answers: proof_only(SpecMap<Id, List<Step<N, M>>>()),
   }
 }
 
@@ -98,11 +98,9 @@ pub fn CheapestFirst.next<N: Key + Copy + Owned, M: Owned, E>(
   claim terminates
   claim @can_prune() == (succeeds and result is not none)
   claim @keeps(old self)
-  claim if succeeds and result is some(arrival) {
-    @tree.has_added(old @tree, Visit { node: arrival.node, depth: arrival.depth })
-      and arrival.cost == @cost_of(arrival.node)
-  } else {
-    @tree.size() == (old @tree).size()
+  claim @has_recorded(old self, if succeeds { result } else { none })
+  claim every node: N {
+    @has_asked(node) == ((old self).has_asked(node) or succeeds and (old self).is_at(node))
   }
 
   claim if succeeds {
@@ -110,20 +108,16 @@ pub fn CheapestFirst.next<N: Key + Copy + Owned, M: Owned, E>(
   }
 
   claim if succeeds and result is some(arrival) {
-    is_within(arrival.cost, @budget) and @is_ahead(arrival.node)
+    is_within(arrival.cost, @budget) and @is_ahead(arrival)
   }
 
   claim if succeeds and (old self).is_over() { result is none }
   claim if (old self).agrees_with(successors) { @agrees_with(successors) }
   claim if (old @frontier).agrees_with(estimate) { @frontier.agrees_with(estimate) }
 
-  @tree.resume()
+  @is_paused = false
   @offer_starts(estimate)
-  if @expanded < @tree.size() {
-    steps = if @tree.may_expand(@expanded) { successors(@tree.node(@expanded)) } else { [] }
-    @offer_steps(steps, estimate)
-  }
-
+  if @due is some(id) { @offer_steps(id, successors(@routes.node(id)), estimate) }
   @admit(estimate)
   @yield_cheapest()
 }
@@ -148,18 +142,24 @@ fn CheapestFirst.offer_starts(edit self, estimate: fn(N) -> Cost) {
   @starts = []
 }
 
-// Goes on from the newest node, whose edges these are.
-fn CheapestFirst.offer_steps(edit self, take steps: List<Step<N, M>>, estimate: fn(N) -> Cost) {
-  require @expanded < @tree.size(), not @tree.can_prune
+// Goes on from the node that's due, whose edges these are.
+fn CheapestFirst.offer_steps(
+  edit self,
+  parent: Id,
+  take steps: List<Step<N, M>>,
+  estimate: fn(N) -> Cost,
+) {
+  require @due == parent
 
-  claim @expanded == old @expanded + 1 and identical(@answers, old @answers + [old steps])
+  claim @due is none
+  claim identical(@answers, (old @answers).with_entry(parent, old steps))
+  claim identical(@routes, old @routes)
   claim @frontier.improves_on(old @frontier)
   claim if (old @frontier).agrees_with(estimate) { @frontier.agrees_with(estimate) }
 
-  parent = @expanded
-  paid = @frontier.way_to(parent).cost
-  @expanded += 1
-  @answers = proof_only(@answers + [steps])
+  paid = @routes.cost(parent)
+  @due = none
+  @answers = proof_only(@answers.with_entry(parent, steps))
   for position, step in take steps {
     invariant @frontier.improves_on(old @frontier) and @has_real_ways()
     invariant every earlier in (old steps)[..position] {
@@ -169,13 +169,13 @@ fn CheapestFirst.offer_steps(edit self, take steps: List<Step<N, M>>, estimate: 
     invariant if (old @frontier).agrees_with(estimate) { @frontier.agrees_with(estimate) }
 
     way = Way { cost: paid + step.cost, link: Link { parent, move: step.move } }
-    @frontier.offer(step.target, way, Rank { round: @expanded, position }, @budget, estimate)
+    @frontier.offer(step.target, way, Rank { round: @routes.size(), position }, @budget, estimate)
   }
 }
 
 // Lets in the nodes that were listed over an earlier budget, and are within this one.
 fn CheapestFirst.admit(edit self, estimate: fn(N) -> Cost) {
-  require @expanded == @tree.size()
+  require @due is none
 
   claim @keeps(old self) and @frontier.has_admitted(@budget)
   claim if (old @frontier).has_none_within(@budget) { @frontier.has_none_within(@budget) }
@@ -185,28 +185,27 @@ fn CheapestFirst.admit(edit self, estimate: fn(N) -> Cost) {
 }
 
 fn CheapestFirst.yield_cheapest(edit self) -> Arrival<N>? {
-  require @expanded == @tree.size(), @starts.is_empty(), @frontier.has_admitted(@budget)
+  require @due is none, @starts.is_empty(), @frontier.has_admitted(@budget)
 
-  claim @keeps(old self) and @can_prune() == (result is not none)
+  claim @keeps(old self) and @has_recorded(old self, result)
+  claim @is_paused == (result is not none or old @is_paused)
   claim if result is some(arrival) {
-    @tree.has_added(old @tree, Visit { node: arrival.node, depth: arrival.depth })
-      and arrival.cost == @cost_of(arrival.node)
-      and @is_ahead(arrival.node)
+    @is_at(arrival.node) and @is_ahead(arrival)
   } else {
-    @tree.size() == (old @tree).size() and @frontier.has_none_within(@budget)
+    @is_over()
   }
 
   claim if (old @frontier).has_none_within(@budget) { result is none }
   claim every node: N {
-    @frontier.entry(node)?.estimate == (old @frontier).entry(node)?.estimate
+    @frontier.estimate_of(node) == (old @frontier).estimate_of(node)
   }
 
-  node = try @frontier.settle_next(@budget)
-  way = @frontier.way_to(@tree.size())
-  (cost, parent) = (way.cost, way.link?.parent)
-  visit = @tree.add(node, parent)
-  @dearest = max(@dearest, cost)
-  Arrival { node: visit.node, depth: visit.depth, cost }
+  id = @routes.size()
+  (node, way) = try @frontier.take_first(@budget, id)
+  @due = id
+  @is_paused = true
+  @dearest = max(@dearest, way.cost)
+  @routes.add(node, way)
 }
 
 // Gives the walk a new budget, or takes it away, and returns true. If a node has been yielded at a
@@ -219,7 +218,7 @@ pub fn CheapestFirst.set_budget(edit self, budget: Size?) -> Bool {
   claim if @frontier.ceiling is some(highest) and not (budget is some(most) and most <= highest) {
     not result
   } else {
-    result == every id in 0..@tree.size() { is_within(@cost_of(@tree.node(id)), budget) }
+    result == every id in 0..@routes.size() { is_within(@routes.cost(id), budget) }
   }
 
   claim identical(self, if result { CheapestFirst { ..old self, budget } } else { old self })
@@ -230,106 +229,104 @@ pub fn CheapestFirst.set_budget(edit self, budget: Size?) -> Bool {
 }
 
 // Whether the last call of `next` yielded a node, which is when `prune` may be called.
-pub fn CheapestFirst.can_prune(self) -> Bool { @tree.can_prune }
+pub fn CheapestFirst.can_prune(self) -> Bool { @is_paused }
 
 // Keeps the walk from ever asking for the successors of the node that it has just yielded. It may
 // still reach them by other routes.
 pub fn CheapestFirst.prune(edit self) {
   require @can_prune()
 
-  claim @tree.size() == (old @tree).size() and every id in 0..@tree.size() {
-    @tree.node(id) == (old @tree).node(id)
-      and @tree.depth(id) == (old @tree).depth(id)
-      and @tree.is_pruned(id) == (id == @expanded or (old @tree).is_pruned(id))
-  }
+  claim identical(self, CheapestFirst { ..old self, due: none })
 
-  @tree.prune_newest()
+  @due = none
 }
 
 // Returns the nodes from a start to this one, including both, or none if it hasn't been yielded.
-pub fn CheapestFirst.path_to(self, node: N) -> List<N>? { @tree.path_to(node) }
+pub fn CheapestFirst.path_to(self, node: N) -> List<N>? {
+  claim terminates
+  claim (result is not none) == @has_yielded(node)
+  claim if @frontier.id_of(node) is some(id) {
+    result is some(path) and path == @routes.lineage(id)
+  }
+
+  @routes.path_to(try @frontier.find(node))
+}
 
 // Returns the route from a start to this node, or none if it hasn't been yielded.
 pub fn CheapestFirst.route_to<N: Key + Copy + Owned, M: Copy + Owned>(
   self,
   node: N,
 ) -> Route<N, M>? {
-  claim (result is not none) == @tree.has(node)
-  claim if result is some(route) {
+  claim (result is not none) == @has_yielded(node)
+  claim if result is some(route) and @frontier.id_of(node) is some(id) {
     route.nodes == @path_to(node)
-      and route.cost == @cost_of(node)
-      and route.moves.size == route.nodes.size - 1
-      and every at, move in route.moves { identical(@link_to(route.nodes[at + 1])?.move, move) }
+      and route.cost == @routes.cost(id)
+      and identical(route.moves, @routes.moves_to(id))
   }
 
-  goal = try @tree.find(node)
-  var moves = List<M>(), id = goal
-  while @frontier.way_to(id).link is some(link) {
-    decreases id
-    invariant id < @tree.size() and @tree.depth(id) + moves.size == @tree.depth(goal)
-    invariant @tree.lineage(id).is_prefix_of(@tree.lineage(goal))
-    invariant every back, move in moves {
-      identical(@link_to(@tree.lineage(goal)[@tree.depth(goal) - back])?.move, move)
-    }
-
-    moves.push(link.move)
-    id = link.parent
-  }
-
-  moves.reverse()
-  Route { nodes: @tree.path_below(0, goal), moves, cost: @frontier.way_to(goal).cost }
+  @routes.route_to(try @frontier.find(node))
 }
 
 // The claims are written in terms of these definitions, which are never compiled.
 
-// All that the walk remembers, for tour.stet.
-internal spec fn CheapestFirst.memory(self) -> Tree<N> { @tree }
+internal spec fn CheapestFirst.memory(self) -> Routes<N, M> { @routes }
 
 internal spec fn CheapestFirst.ways(self) -> Frontier<N, M> { @frontier }
 
 internal spec fn CheapestFirst.spending_limit(self) -> Size? { @budget }
 
-// Whether the walk has gone on from this node, or passed over it because it was pruned.
-internal spec fn CheapestFirst.has_left(self, node: N) -> Bool {
-  @tree.find(node) is some(id) and id < @expanded
+internal spec fn CheapestFirst.is_start(self, node: N) -> Bool { @all_starts.has(node) }
+
+internal spec fn CheapestFirst.has_yielded(self, node: N) -> Bool {
+  @frontier.id_of(node) is not none
 }
 
-// Whether the walk is paused at this node, which is its newest.
-internal spec fn CheapestFirst.is_at(self, node: N) -> Bool { @tree.find(node) == @expanded }
+// Whether the walk has been given this node's successors.
+internal spec fn CheapestFirst.has_asked(self, node: N) -> Bool {
+  @frontier.id_of(node) is some(id) and @answers.has(id)
+}
+
+// Whether this is the node that's due.
+internal spec fn CheapestFirst.is_at(self, node: N) -> Bool {
+  @due is some(id) and @frontier.id_of(node) == id
+}
+
+// Whether the walk has gone on from this node, or never will because it was pruned.
+internal spec fn CheapestFirst.has_left(self, node: N) -> Bool {
+  @has_yielded(node) and not @is_at(node)
+}
 
 internal spec fn CheapestFirst.is_over(self) -> Bool {
-  @starts.is_empty() and @expanded == @tree.size() and @frontier.has_none_within(@budget)
+  @starts.is_empty() and @due is none and @frontier.has_none_within(@budget)
 }
 
-// The cost of the way that's kept for a node.
+// The cost that a node was yielded at.
 internal spec fn CheapestFirst.cost_of(self, node: N) -> Total {
-  if @frontier.entry(node) is some(entry) { entry.way.cost } else { 0 }
-}
-
-internal spec fn CheapestFirst.link_to(self, node: N) -> Link<M>? {
-  @frontier.entry(node)?.way.link
+  @routes.cost_if_known(@frontier.id_of(node))
 }
 
 // Whether no waiting node that's within the budget has a lower cost plus estimate than this one.
-spec fn CheapestFirst.is_ahead(self, node: N) -> Bool {
-  @frontier.waits_behind(node, @budget else i128.max_value())
+spec fn CheapestFirst.is_ahead(self, arrival: Arrival<N>) -> Bool {
+  @frontier.waits_behind(arrival.node, arrival.cost, @budget else i128.max_value())
 }
 
 // Whether a way is a start's, or ends with an edge that was listed. Its cost is bounded by the
-// edges that it can have, so no total can overflow.
-spec fn CheapestFirst.is_real(self, node: N, way: Way<M>) -> Bool {
-  if not 0 <= way.cost <= @expanded * 4_294_967_295 { return false }
-  link = way.link else return way.cost == 0 and @tree.leads(none, node)
-  link.parent < min(@answers.size, @tree.size()) and any step in @answers[link.parent] {
-    step.target == node
-      and identical(step.move, link.move)
-      and way.cost == @cost_of(@tree.node(link.parent)) + step.cost
-  }
+// number of nodes that it can have gone on from, so no total can overflow.
+spec fn CheapestFirst.is_real(self, node: N, way: Way<M>, earlier: Int) -> Bool {
+  if not 0 <= way.cost <= earlier * 4_294_967_295 { return false }
+  link = way.link else return way.cost == 0 and @is_start(node)
+  link.parent < @routes.size()
+    and @answers.get(link.parent) is some(answer)
+    and any step in answer {
+      step.target == node
+        and identical(step.move, link.move)
+        and way.cost == @routes.cost(link.parent) + step.cost
+    }
 }
 
 spec fn CheapestFirst.has_real_ways(self) -> Bool {
   every node: N {
-    if @frontier.entry(node) is some(entry) { @is_real(node, entry.way) }
+    if @frontier.way_of(node) is some(way) { @is_real(node, way, @routes.size()) }
   }
 }
 
@@ -338,31 +335,50 @@ spec fn CheapestFirst.has_real_ways(self) -> Bool {
 spec fn CheapestFirst.covers(self, node: N, cost: Int) -> Bool {
   @has_left(node)
     or (@frontier.ceiling is some(most) and cost > most)
-    or (@frontier.entry(node) is some(entry) and entry.way.cost <= cost)
+    or (@is_at(node) and @cost_of(node) <= cost)
+    or (@frontier.way_of(node) is some(way) and way.cost <= cost)
 }
 
 // Whether all that the earlier walk had yielded is still here, unchanged.
-spec fn CheapestFirst.keeps(self, earlier: CheapestFirst<N, M>) -> Bool {
+internal spec fn CheapestFirst.keeps(self, earlier: CheapestFirst<N, M>) -> Bool {
   @budget == earlier.budget
     and @frontier.ceiling == earlier.frontier.ceiling
-    and @tree.keeps(earlier.tree)
+    and @all_starts == earlier.all_starts
+    and @routes.keeps(earlier.routes)
     and every node: N {
-      if earlier.tree.has(node) {
-        identical(@frontier.entry(node), earlier.frontier.entry(node))
+      if earlier.has_yielded(node) {
+        @frontier.id_of(node) == earlier.frontier.id_of(node)
+          and @frontier.estimate_of(node) == earlier.frontier.estimate_of(node)
       }
     }
 }
 
-// Whether the answers are those that this function gives. A pruned node counts as having no edges.
+// Whether an advance recorded the node that it yielded, which is new, and no other.
+internal spec fn CheapestFirst.has_recorded(
+  self,
+  earlier: CheapestFirst<N, M>,
+  yielded: Arrival<N>?,
+) -> Bool {
+  id = earlier.routes.size()
+  if yielded is some(arrival) {
+    not earlier.has_yielded(arrival.node)
+      and @routes.size() == id + 1
+      and @routes.arrival(id) == arrival
+  } else {
+    @routes.size() == id
+  }
+}
+
+// Whether the answers are those that this function gives.
 internal spec fn CheapestFirst.agrees_with<N: Key + Copy + Owned, M: Owned, E>(
   self,
   successors: fn(N) -> List<Step<N, M>> fails E,
 ) -> Bool {
-  every id, answer in @answers {
-    if id >= @tree.size() or @tree.is_pruned(id) {
-      answer.is_empty()
-    } else {
-      if successors(@tree.node(id)) returns steps { identical(steps, answer) }
+  every node: N {
+    if @frontier.id_of(node) is some(id)
+        and @answers.get(id) is some(answer)
+        and successors(node) returns steps {
+      identical(steps, answer)
     }
   }
 }

@@ -1,24 +1,20 @@
-// The nodes that a cheapest-first walk has been told of: the best way to each, and which is next.
+// The nodes that a cheapest-first walk has been told of: the best way to each that's waiting, and
+// which is next.
 
 import ./queue { Queue }
+import ./routes { Way }
 import ./ticket { Cost, Rank, Ticket, Total, goes_before, is_within }
 import ./tree { Id }
 
-// The last edge of a route: the yielded node that it leaves, and its move.
-pub data Link<M> { parent: Id, move: M }
+// When a node is yielded, its way moves to the walk's Routes, and its Id there is left behind. That
+// says for a second time that it was yielded, so that an edge takes one lookup and not two.
+type Status<M> = waiting(Way<M>) | yielded(Id)
 
-// A way to reach a node. A start has no link.
-pub data Way<M> { cost: Total, link: Link<M>? }
-
-// A node is settled once it has been handed out, and from then on its way never changes. It has no
-// estimate until its way has been within the budget.
-pub data Entry<M> { way: Way<M>, estimate: Cost? = none, is_settled: Bool = false }
+// A node has no estimate until its way has been within the budget.
+type Entry<M> { status: Status<M>, estimate: Cost? = none }
 
 pub type Frontier<N: Key + Copy + Owned, M: Owned> {
   entries: Map<N, Entry<M>>,
-  // The slots of the settled nodes, by Id. Finding one by its value would take time for all that it
-  // holds.
-  settled: List<Size>,
   // A node gets another ticket for each better way. That one comes out first, so the older ones are
   // left where they are, and skipped when their turn comes.
   queue: Queue,
@@ -29,10 +25,12 @@ pub type Frontier<N: Key + Copy + Owned, M: Owned> {
   pub readonly ceiling: Size?,
 }
   claim is_heap(@deferred.items(), goes_before)
-  claim every slot in @settled { slot < @entries.size }
 
   // Nothing is kept that no budget could let in.
-  claim every slot in 0..@entries.size { is_within(@entries.value_at(slot).way.cost, @ceiling) }
+  claim every slot in 0..@entries.size {
+    if @entries.value_at(slot).status is :waiting(way) { is_within(way.cost, @ceiling) }
+  }
+
   claim every ticket in @deferred.items() { is_within(ticket.cost(), @ceiling) }
   claim every ticket: Ticket {
     if @queue.has(ticket) { is_within(ticket.cost(), @ceiling) }
@@ -43,37 +41,47 @@ pub type Frontier<N: Key + Copy + Owned, M: Owned> {
     if @queue.has(ticket) {
       ticket.slot < @entries.size
         and @entries.value_at(ticket.slot).estimate == ticket.estimate
-        and @entries.value_at(ticket.slot).way.cost <= ticket.cost()
+        and not @entries.value_at(ticket.slot).would_gain_from(ticket.cost())
     }
   }
 
   claim every ticket in @deferred.items() {
     ticket.slot < @entries.size
       and ticket.estimate == 0
-      and @entries.value_at(ticket.slot).way.cost <= ticket.cost()
+      and not @entries.value_at(ticket.slot).would_gain_from(ticket.cost())
   }
 
   claim every slot in 0..@entries.size {
     entry = @entries.value_at(slot)
-    if entry.estimate is none {
-      not entry.is_settled and entry.way.cost >= 0 and any ticket in @deferred.items() {
-        ticket.slot == slot and ticket.cost() == entry.way.cost
-      }
-    } else {
-      entry.is_settled or any ticket: Ticket {
-        @queue.has(ticket) and ticket.slot == slot and ticket.cost() == entry.way.cost
+    match entry.status {
+      :yielded(_) => entry.estimate is not none
+      :waiting(way) => if entry.estimate is none {
+        way.cost >= 0
+          and any ticket in @deferred.items() { ticket.slot == slot and ticket.cost() == way.cost }
+      } else {
+        any ticket: Ticket {
+          @queue.has(ticket) and ticket.slot == slot and ticket.cost() == way.cost
+        }
       }
     }
   }
 
 pub fn Frontier.new(ceiling: Size?) -> Frontier<N, M> {
-  claim result.settled_count() == 0 and every node: N { result.entry(node) is none }
+  claim every node: N { result.entry(node) is none }
 
-  Frontier { entries: Map(), settled: [], queue: Queue.new(), deferred: Heap(), ceiling }
+  Frontier { entries: Map(), queue: Queue.new(), deferred: Heap(), ceiling }
 }
 
-// The way to a settled node. Ids count the nodes in the order that they were settled.
-pub fn Frontier.way_to(self, id: Id) -> read Way<M> { @entries.value_at(@settled[id]).way }
+// Returns a node's Id, or none if it hasn't been yielded.
+pub fn Frontier.find(self, node: N) -> Id? {
+  claim result == @id_of(node)
+
+  slot = try @entries.position(node)
+  if @entries.value_at(slot).status is :yielded(id) { id } else { none }
+}
+
+// Whether the node is waiting with a way that's dearer than this.
+fn Entry.would_gain_from(self, cost: Total) -> Bool { @status is :waiting(way) and cost < way.cost }
 
 // Keeps this way if the node is new, or is waiting with a dearer one. It's kept even if it's over
 // the budget, since a later one may be higher, but not if it's over the ceiling.
@@ -93,34 +101,32 @@ pub fn Frontier.offer(
 
   claim if not is_within((old way).cost, @ceiling) {
     identical(self, old self)
-  } else if (old self).entry(node) is some(known) {
-    is_better = not known.is_settled and (old way).cost < known.way.cost
-    if is_better { @waits_with(node, old way) } else { identical(@entry(node), known) }
+  } else if (old self).entry(node) is some(known) and not known.would_gain_from((old way).cost) {
+    identical(@entry(node), known)
   } else {
-    @waits_with(node, old way)
+    identical(@way_of(node), old way)
   }
 
   claim if (old self).entry(node)?.estimate is some(first) { @entry(node)?.estimate == first }
-  claim @has_same_ids(old self)
   claim if (old self).agrees_with(estimate) { @agrees_with(estimate) }
 
   if not is_within(way.cost, @ceiling) { return }
 
+  cost = way.cost
   var slot = @entries.size
   if @entries.position(node) is some(known) {
     edit entry = @entries.value_at(known)
-    if entry.is_settled or entry.way.cost <= way.cost { return }
-    entry.way = way
+    if not entry.would_gain_from(cost) { return }
+    entry.status = :waiting(way)
     slot = known
   } else {
-    @entries[node] = Entry { way }
+    @entries[node] = Entry { status: :waiting(way) }
   }
 
-  kept = @entries.value_at(slot)
-  if kept.estimate is none and not is_within(kept.way.cost, budget) {
-    @deferred.push(Ticket { priority: kept.way.cost, estimate: 0, rank, slot }, goes_before)
+  if @entries.value_at(slot).estimate is none and not is_within(cost, budget) {
+    @deferred.push(Ticket { priority: cost, estimate: 0, rank, slot }, goes_before)
   } else {
-    @queue.push(issue_ticket(edit @entries, slot, rank, estimate))
+    @queue.push(issue_ticket(edit @entries, slot, cost, rank, estimate))
   }
 }
 
@@ -128,13 +134,13 @@ pub fn Frontier.offer(
 inline fn issue_ticket<N: Key + Copy + Owned, M: Owned>(
   edit entries: Map<N, Entry<M>>,
   slot: Size,
+  cost: Total,
   rank: Rank,
   estimate: fn(N) -> Cost,
 ) -> Ticket {
   guess = entries.value_at(slot).estimate else estimate(entries.key_at(slot))
-  edit entry = entries.value_at(slot)
-  entry.estimate = guess
-  Ticket { priority: entry.way.cost + guess, estimate: guess, rank, slot }
+  entries.value_at(slot).estimate = guess
+  Ticket { priority: cost + guess, estimate: guess, rank, slot }
 }
 
 // Estimates and queues the nodes that a higher budget has let in.
@@ -150,7 +156,7 @@ pub fn Frontier.admit(edit self, budget: Size?, estimate: fn(N) -> Cost) {
 
     @deferred.pop(goes_before)
     if @entries.value_at(ticket.slot).estimate is none {
-      @queue.push(issue_ticket(edit @entries, ticket.slot, ticket.rank, estimate))
+      @queue.push(issue_ticket(edit @entries, ticket.slot, ticket.cost(), ticket.rank, estimate))
     }
   }
 }
@@ -160,7 +166,9 @@ pub fn Frontier.has_admitted(self, budget: Size?) -> Bool {
   claim if result {
     every slot in 0..@entries.size {
       entry = @entries.value_at(slot)
-      entry.estimate is not none or not is_within(entry.way.cost, budget)
+      if entry.status is :waiting(way) and is_within(way.cost, budget) {
+        entry.estimate is not none
+      }
     }
   }
 
@@ -168,36 +176,33 @@ pub fn Frontier.has_admitted(self, budget: Size?) -> Bool {
   not is_within(cheapest.cost(), budget)
 }
 
-// Settles the first waiting node that's within the budget, and returns it.
-pub fn Frontier.settle_next(edit self, budget: Size?) -> N? {
+// Gives this Id to the first waiting node that's within the budget, and returns it with its way.
+pub fn Frontier.take_first(edit self, budget: Size?, id: Id) -> (N, Way<M>)? {
   require @has_admitted(budget)
 
   claim terminates
   claim every other: N {
-    other == result or identical(@entry(other), (old self).entry(other))
+    (result is some((node, _)) and other == node)
+      or identical(@entry(other), (old self).entry(other))
   }
 
-  claim if result is some(node) {
-    (old self).entry(node) is some(entry)
-      and not entry.is_settled
-      and identical(@entry(node), Entry { ..entry, is_settled: true })
-      and is_within(entry.way.cost, budget)
-      and @waits_behind(node, budget else i128.max_value())
-      and @keeps_ids(old self)
-      and @has_id(node, (old self).settled_count())
-      and @settled_count() == (old self).settled_count() + 1
+  claim if result is some((node, way)) {
+    identical((old self).way_of(node), way)
+      and @id_of(node) == id
+      and @estimate_of(node) == (old self).estimate_of(node)
+      and is_within(way.cost, budget)
+      and @waits_behind(node, way.cost, budget else i128.max_value())
   } else {
-    @has_none_within(budget) and @has_same_ids(old self)
+    @has_none_within(budget)
   }
 
   while @queue.pop(budget) is some(ticket) {
     decreases @queue.size()
 
-    edit entry = @entries.value_at(ticket.slot)
-    if entry.is_settled { continue }
-    entry.is_settled = true
-    @settled.push(ticket.slot)
-    return @entries.key_at(ticket.slot)
+    edit status = @entries.value_at(ticket.slot).status
+    if status is :waiting(_) and replace(edit status, :yielded(id)) is :waiting(way) {
+      return (@entries.key_at(ticket.slot), way)
+    }
   }
 
   none
@@ -205,47 +210,31 @@ pub fn Frontier.settle_next(edit self, budget: Size?) -> N? {
 
 // The claims are written in terms of these definitions, which are never compiled.
 
-pub spec fn Entry.priority(self) -> Int { @way.cost + (@estimate else 0) }
+spec fn Frontier.entry(self, node: N) -> Entry<M>? { @entries.get(node) }
 
-pub spec fn Frontier.entry(self, node: N) -> Entry<M>? { @entries.get(node) }
-
-pub spec fn Frontier.settled_count(self) -> Int { @settled.size }
-
-pub spec fn Frontier.has_id(self, node: N, id: Int) -> Bool {
-  0 <= id < @settled.size and @entries.position(node) == @settled[id]
+// The way that's kept for a node, or none unless it's waiting.
+pub spec fn Frontier.way_of(self, node: N) -> Way<M>? {
+  if @entry(node)?.status is some(:waiting(way)) { way } else { none }
 }
 
-// Whether the nodes that were settled earlier still have their Ids.
-spec fn Frontier.keeps_ids(self, earlier: Frontier<N, M>) -> Bool {
-  earlier.settled.is_prefix_of(@settled) and every node: N {
-    if earlier.entries.has(node) { @entries.position(node) == earlier.entries.position(node) }
-  }
+pub spec fn Frontier.id_of(self, node: N) -> Id? {
+  if @entry(node)?.status is some(:yielded(id)) { id } else { none }
 }
 
-spec fn Frontier.has_same_ids(self, earlier: Frontier<N, M>) -> Bool {
-  @settled == earlier.settled and @keeps_ids(earlier)
-}
-
-pub spec fn Frontier.is_waiting(self, node: N) -> Bool {
-  @entry(node) is some(entry) and not entry.is_settled
-}
-
-spec fn Frontier.waits_with(self, node: N, way: Way<M>) -> Bool {
-  @entry(node) is some(entry) and identical(entry.way, way) and not entry.is_settled
-}
+pub spec fn Frontier.estimate_of(self, node: N) -> Cost? { @entry(node)?.estimate }
 
 pub spec fn Frontier.has_none_within(self, budget: Size?) -> Bool {
   every node: N {
-    if @entry(node) is some(entry) { entry.is_settled or not is_within(entry.way.cost, budget) }
+    if @way_of(node) is some(way) { not is_within(way.cost, budget) }
   }
 }
 
-// Whether no waiting node that costs at most this much has a lower cost plus estimate than this
-// one.
-pub spec fn Frontier.waits_behind(self, node: N, most: Int) -> Bool {
-  @entry(node) is some(first) and first.estimate is not none and every other: N {
-    if @entry(other) is some(entry) and not entry.is_settled and entry.way.cost <= most {
-      entry.estimate is not none and first.priority() <= entry.priority()
+// Whether no waiting node that costs at most `most` has a lower cost plus estimate than this one,
+// which was reached at this cost.
+pub spec fn Frontier.waits_behind(self, node: N, cost: Int, most: Int) -> Bool {
+  @estimate_of(node) is some(first) and every other: N {
+    if @way_of(other) is some(way) and way.cost <= most {
+      @estimate_of(other) is some(guess) and cost + first <= way.cost + guess
     }
   }
 }
@@ -253,30 +242,26 @@ pub spec fn Frontier.waits_behind(self, node: N, most: Int) -> Bool {
 // Whether the estimates are those that this function gives.
 pub spec fn Frontier.agrees_with(self, estimate: fn(N) -> Cost) -> Bool {
   every node: N {
-    if @entry(node) is some(entry) { entry.estimate is none or entry.estimate == estimate(node) }
+    if @estimate_of(node) is some(guess) { guess == estimate(node) }
   }
 }
 
 // Whether all that has happened since is that waiting nodes were estimated.
 pub spec fn Frontier.has_same_ways(self, earlier: Frontier<N, M>) -> Bool {
-  @has_same_ids(earlier) and every node: N {
-    if earlier.entry(node) is some(before) and before.estimate is none {
-      @waits_with(node, before.way)
-    } else {
-      identical(@entry(node), earlier.entry(node))
-    }
+  every node: N {
+    identical(@entry(node)?.status, earlier.entry(node)?.status)
+      and if earlier.estimate_of(node) is some(guess) { @estimate_of(node) == guess }
   }
 }
 
 // Whether all that has happened since is that nodes were added, and waiting ones got cheaper.
 pub spec fn Frontier.improves_on(self, earlier: Frontier<N, M>) -> Bool {
-  @has_same_ids(earlier) and every node: N {
+  every node: N {
     if earlier.entry(node) is some(before) {
-      @entry(node) is some(after)
-        and (identical(after, before)
-          or not before.is_settled and not after.is_settled and after.way.cost < before.way.cost)
+      identical(@entry(node), before)
+        or @way_of(node) is some(way) and before.would_gain_from(way.cost)
     } else {
-      @entry(node) is none or @is_waiting(node)
+      @id_of(node) is none
     }
   }
 }

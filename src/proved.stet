@@ -4,7 +4,7 @@
 part survey, tour
 
 import ./frame { work_left }
-import ./tree { Id, Tree, lineage_follows_parents, lineage_lists_ancestors }
+import ./tree { Id, Tree, lineage_lists_ancestors }
 import ../walks {
   Arrival, BreadthFirst, CheapestFirst, Cost, DepthFirst, Edge, Event, IterativeDeepening, Route,
   Step, Visit,

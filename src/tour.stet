@@ -120,16 +120,12 @@ pub fn tour(atlas: Atlas, steps: Size, goal: Int, rival: Trail) -> Tour {
   var budget = atlas.budget, arrivals = List<Arrival<Int>>(), is_over = false
   for step in 0..steps {
     invariant is_walk_of(walk, atlas) and walk.spending_limit() == budget
+    invariant has_pruned(walk, atlas)
     invariant if atlas.changes.is_empty() { budget == atlas.budget }
     invariant arrivals.size <= step and arrivals.size == walk.memory().size()
     invariant is_over or arrivals.size >= step - atlas.changes.size
-    invariant every id, arrival in arrivals {
-      walk.memory().node(id) == arrival.node
-        and walk.memory().depth(id) == arrival.depth
-        and walk.cost_of(arrival.node) == arrival.cost
-    }
-
-    invariant if is_rival and is_fair(atlas) { keeps_up_with(walk, rival, arrivals.size) }
+    invariant every id, arrival in arrivals { walk.memory().arrival(id) == arrival }
+    invariant if is_rival and is_fair(atlas) { keeps_up_with(walk, rival, except: none) }
     invariant if is_over { walk.is_over() }
 
     if atlas.changes.get(step) is some(budgets) {
@@ -138,6 +134,7 @@ pub fn tour(atlas: Atlas, steps: Size, goal: Int, rival: Trail) -> Tour {
 
     if advance(edit walk, atlas) is some(arrival) {
       proof if is_rival and is_fair(atlas) { newest_keeps_up(walk, atlas, rival, arrival.node) }
+      if atlas.pruned.has(arrival.node) { walk.prune() }
       arrivals.push(arrival)
       is_over = false
     } else {
@@ -152,11 +149,9 @@ pub fn tour(atlas: Atlas, steps: Size, goal: Int, rival: Trail) -> Tour {
     trails_are_found(walk, atlas, rival, rival.moves.size)
   }
 
-  proof tour_is_no_longer(walk, atlas)
+  proof tour_is_no_longer(walk, atlas, arrivals)
   route = walk.route_to(goal)
-  proof if route is some(found) and walk.memory().find(goal) is some(id) {
-    lineage_is_a_route(walk, atlas, id, found.moves)
-  }
+  proof if walk.ways().id_of(goal) is some(id) { lineage_is_a_route(walk, atlas, id) }
 
   Tour {
     arrivals,
@@ -205,67 +200,52 @@ fn try_budgets(
   claim never panics
   claim is_walk_of(walk, atlas) and walk.spending_limit() == budget
   claim identical(walk.memory(), (old walk).memory()) and identical(walk.ways(), (old walk).ways())
+  claim every node: Int { walk.is_at(node) == (old walk).is_at(node) }
 
   for wanted in budgets {
     if walk.set_budget(wanted) { budget = wanted }
   }
 }
 
-// Yields the next node, and prunes it if the atlas says to.
 fn advance(edit walk: CheapestFirst<Int, Int>, atlas: Atlas) -> Arrival<Int>? {
-  proved require is_walk_of(walk, atlas)
-
-  spec before = (old walk).memory()
+  proved require is_walk_of(walk, atlas), has_pruned(walk, atlas)
 
   claim never panics
-  claim is_walk_of(walk, atlas) and walk.spending_limit() == (old walk).spending_limit()
+  claim is_walk_of(walk, atlas) and walk.keeps(old walk) and walk.has_recorded(old walk, result)
   claim if (old walk).is_over() { result is none }
-  claim every id in 0..before.size() {
-    id < walk.memory().size()
-      and walk.memory().node(id) == before.node(id)
-      and walk.memory().depth(id) == before.depth(id)
-      and walk.cost_of(before.node(id)) == (old walk).cost_of(before.node(id))
-  }
-
-  claim every node: Int {
-    if walk.memory().find(node) is some(id) and id < before.size() {
-      before.find(node) == id and walk.cost_of(node) == (old walk).cost_of(node)
-    }
-  }
-
   claim if result is some(arrival) {
-    walk.memory().size() == before.size() + 1
-      and walk.memory().find(arrival.node) == before.size()
-      and walk.memory().depth(before.size()) == arrival.depth
-      and walk.cost_of(arrival.node) == arrival.cost
-      and walk.is_at(arrival.node)
+    walk.is_at(arrival.node) and walk.can_prune()
   } else {
-    walk.memory().size() == before.size() and walk.is_over()
+    walk.is_over()
   }
 
-  arrival = try walk.next(node => edges_from(atlas, node), node => estimate_of(atlas, node))
-  if atlas.pruned.has(arrival.node) { walk.prune() }
-  arrival
+  walk.next(node => edges_from(atlas, node), node => estimate_of(atlas, node))
 }
 
 // Whether all that the walk has been told came from this atlas.
 spec fn is_walk_of(walk: CheapestFirst<Int, Int>, atlas: Atlas) -> Bool {
-  tree = walk.memory()
   walk.agrees_with(node => edges_from(atlas, node))
     and walk.ways().ceiling == (if atlas.is_highest { atlas.budget } else { none })
     and walk.ways().agrees_with(node => estimate_of(atlas, node))
-    and (every node: Int { tree.leads(none, node) == atlas.starts.has(node) })
-    and every id in 0..tree.size() { tree.is_pruned(id) == atlas.pruned.has(tree.node(id)) }
+    and (every node: Int { walk.is_start(node) == atlas.starts.has(node) })
+    and every node: Int {
+      if walk.has_left(node) { walk.has_asked(node) == not atlas.pruned.has(node) }
+    }
+}
+
+// Whether the newest node has been pruned, if the atlas says that it should be.
+spec fn has_pruned(walk: CheapestFirst<Int, Int>, atlas: Atlas) -> Bool {
+  every node: Int { not (walk.is_at(node) and atlas.pruned.has(node)) }
 }
 
 spec fn totals_of(walk: CheapestFirst<Int, Int>, stops: [Int]) -> [i128] {
   stops.map(stop => walk.cost_of(stop))
 }
 
-// Whether none of the first few nodes that were yielded cost more than it does by this trail.
-spec fn keeps_up_with(walk: CheapestFirst<Int, Int>, trail: Trail, count: Int) -> Bool {
+// Whether no node that was yielded, other than the exception, cost more than it does by this trail.
+spec fn keeps_up_with(walk: CheapestFirst<Int, Int>, trail: Trail, except: Int?) -> Bool {
   every at in 0..min(trail.nodes.size, trail.totals.size) {
-    if walk.memory().find(trail.nodes[at]) is some(id) and id < count {
+    if walk.has_yielded(trail.nodes[at]) and trail.nodes[at] != except {
       walk.cost_of(trail.nodes[at]) <= trail.totals[at]
     }
   }
@@ -285,7 +265,7 @@ proof fn newest_is_ahead(
     is_fair(atlas),
     is_trail(atlas, trail),
     0 <= at < trail.nodes.size
-  require walk.is_at(newest), keeps_up_with(walk, trail, walk.memory().size() - 1)
+  require walk.is_at(newest), keeps_up_with(walk, trail, except: newest)
   require trail.totals[at] <= walk.cost_of(newest)
   decreases at
 
@@ -298,9 +278,9 @@ proof fn newest_is_ahead(
 
 proof fn newest_keeps_up(walk: CheapestFirst<Int, Int>, atlas: Atlas, trail: Trail, newest: Int) {
   require is_walk_of(walk, atlas), is_fair(atlas), is_trail(atlas, trail)
-  require walk.is_at(newest), keeps_up_with(walk, trail, walk.memory().size() - 1)
+  require walk.is_at(newest), keeps_up_with(walk, trail, except: newest)
 
-  claim keeps_up_with(walk, trail, walk.memory().size())
+  claim keeps_up_with(walk, trail, except: none)
 
   prove every at in 0..trail.nodes.size {
     if trail.nodes[at] == newest and trail.totals[at] <= walk.cost_of(newest) {
@@ -314,40 +294,38 @@ proof fn newest_keeps_up(walk: CheapestFirst<Int, Int>, atlas: Atlas, trail: Tra
 proof fn trails_are_found(walk: CheapestFirst<Int, Int>, atlas: Atlas, trail: Trail, at: Int) {
   require is_walk_of(walk, atlas), is_trail(atlas, trail), 0 <= at < trail.nodes.size
   require walk.is_over(), is_within_budget(walk.spending_limit(), trail.totals[at])
-  require walk.spending_limit() is none or keeps_up_with(walk, trail, walk.memory().size())
+  require walk.spending_limit() is none or keeps_up_with(walk, trail, except: none)
   decreases at
 
-  claim walk.memory().has(trail.nodes[at])
+  claim walk.has_yielded(trail.nodes[at])
 
   if at > 0 { trails_are_found(walk, atlas, trail, at - 1) }
 }
 
-proof fn lineage_is_a_route(walk: CheapestFirst<Int, Int>, atlas: Atlas, id: Id, moves: [Int]) {
+proof fn lineage_is_a_route(walk: CheapestFirst<Int, Int>, atlas: Atlas, id: Id) {
   require is_walk_of(walk, atlas), id < walk.memory().size()
+  decreases id
 
   spec stops = walk.memory().lineage(id)
 
-  require moves.size == stops.size - 1
-  require every at, move in moves { walk.link_to(stops[at + 1])?.move == move }
+  claim is_route(atlas, stops, walk.memory().moves_to(id), totals_of(walk, stops))
 
-  claim is_route(atlas, stops, moves, totals_of(walk, stops))
-
-  lineage_follows_parents(walk.memory(), id)
+  if walk.memory().way(id).link is some(link) { lineage_is_a_route(walk, atlas, link.parent) }
 }
 
-proof fn tour_is_no_longer(walk: CheapestFirst<Int, Int>, atlas: Atlas) {
-  require is_walk_of(walk, atlas)
+proof fn tour_is_no_longer(walk: CheapestFirst<Int, Int>, atlas: Atlas, arrivals: [Arrival<Int>]) {
+  require is_walk_of(walk, atlas), arrivals.size == walk.memory().size()
+  require every id, arrival in arrivals { walk.memory().arrival(id) == arrival }
 
-  claim walk.memory().size() <= places(atlas).size
+  claim arrivals.size <= places(atlas).size
 
-  prove every id in 0..walk.memory().size() { places(atlas).has(walk.memory().node(id)) } by {
-    node = walk.memory().node(id)
-    if walk.link_to(node) is some(link) {
-      target_is_a_place(atlas, walk.memory().node(link.parent), node)
+  prove every id, arrival in arrivals { places(atlas).has(arrival.node) } by {
+    if walk.memory().way(id).link is some(link) {
+      target_is_a_place(atlas, walk.memory().node(link.parent), arrival.node)
     }
   }
 
-  pigeonhole(walk.memory().nodes(), node => node, places(atlas))
+  pigeonhole(arrivals, arrival => arrival.node, places(atlas))
 }
 
 proof fn target_is_a_place(atlas: Atlas, source: Int, target: Int) {

@@ -1,4 +1,5 @@
-// What every walk remembers: the nodes that it has yielded, and how it got to each.
+// What a walk remembers, unless it's cheapest first: the nodes that it has yielded, and how it got
+// to each.
 
 // A node that a walk has yielded. Its depth is the number of edges on the walk's path to it.
 pub data Visit<N> { node: N, depth: Size }
@@ -307,23 +308,4 @@ pub proof fn lineage_lists_ancestors<N: Key + Copy + Owned>(tree: Tree<N>, other
   }
 
   if tree.parent(id) is some(parent) { lineage_lists_ancestors(tree, other, parent) }
-}
-
-// Each node of a lineage is in the tree, and its parent is the one before it.
-pub proof fn lineage_follows_parents<N: Key + Copy + Owned>(tree: Tree<N>, id: Id) {
-  require id < tree.size()
-  decreases id
-
-  spec lineage = tree.lineage(id)
-
-  claim every depth, node in lineage {
-    tree.find(node) is some(at)
-      and if tree.parent(at) is some(parent) {
-        depth > 0 and lineage[depth - 1] == tree.node(parent)
-      } else {
-        depth == 0
-      }
-  }
-
-  if tree.parent(id) is some(parent) { lineage_follows_parents(tree, parent) }
 }
