@@ -16,10 +16,10 @@ pub module
 
 import ./src/breadth_first
 import ./src/cheapest_first
+import ./src/cost
 import ./src/depth_first
 import ./src/iterative_deepening
 import ./src/routes
-import ./src/ticket
 import ./src/tree
 
 // What `next` yields: a `node`, and its `depth`, which is the number of edges on the path to it.
@@ -51,7 +51,7 @@ pub type CheapestFirst<N: Key + Copy + Owned, M: Owned> = cheapest_first.Cheapes
 pub type Step<N, M> = cheapest_first.Step<N, M>
 
 // An edge's cost, or an estimate: a whole number from 0 to 4,294,967,295.
-pub type Cost = ticket.Cost
+pub type Cost = cost.Cost
 
 // What `CheapestFirst.next` yields: a `node`, its `depth`, and the total `cost` of its route.
 pub type Arrival<N> = routes.Arrival<N>

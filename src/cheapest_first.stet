@@ -1,6 +1,8 @@
+import ./budget { is_no_higher, is_within }
+import ./cost { Cost, Total }
 import ./frontier { Frontier }
 import ./routes { Arrival, Link, Route, Routes, Way }
-import ./ticket { Cost, Rank, Total, is_no_higher, is_within }
+import ./ticket { Rank }
 import ./tree { Id }
 
 // An edge, as a successor function lists it.
@@ -9,8 +11,8 @@ pub data Step<N, M> { target: N, cost: Cost, move: M }
 // A walk that yields the cheapest nodes first. It asks for a node's successors at most once.
 pub type CheapestFirst<N: Key + Copy + Owned, M: Owned> {
   // A node's way is in the frontier while it waits, and in the routes once it's yielded.
-  frontier: Frontier<N, M>,
-  routes: Routes<N, M>,
+  internal readonly frontier: Frontier<N, M>,
+  internal readonly routes: Routes<N, M>,
   // The starts, until the first advance offers them to the frontier.
   starts: List<N>,
   // The node whose successors the next advance asks for. That's the newest one, until the walk has
@@ -18,7 +20,7 @@ pub type CheapestFirst<N: Key + Copy + Owned, M: Owned> {
   due: Id?,
   // Whether the last advance yielded a node.
   is_paused: Bool,
-  budget: Size?,
+  internal readonly budget: Size?,
   // The greatest cost that has been yielded. With an estimate, that needn't be the newest node's.
   dearest: Total,
   // Only proofs see these two: every start, and the edges of each node that the walk has gone on
@@ -39,8 +41,8 @@ pub type CheapestFirst<N: Key + Copy + Owned, M: Owned> {
   claim @has_real_ways()
   claim every id in 0..@routes.size() { @is_real(@routes.node(id), @routes.way(id), id) }
 
-  // The budget allows all that has been yielded, and nothing that's over the ceiling.
-  claim is_within(@dearest, @budget) and is_no_higher(@budget, @frontier.ceiling)
+  // The budget allows all that has been yielded, and is no higher than the highest.
+  claim is_within(@dearest, @budget) and is_no_higher(@budget, @frontier.highest_budget)
   claim every id in 0..@routes.size() { @routes.cost(id) <= @dearest }
   claim @dearest == 0 or any id in 0..@routes.size() { @routes.cost(id) == @dearest }
 
@@ -72,7 +74,7 @@ pub fn CheapestFirst.new(
   is_highest: Bool = false,
 ) -> CheapestFirst<N, M> {
   CheapestFirst {
-    frontier: Frontier.new(ceiling: if is_highest { budget } else { none }),
+    frontier: Frontier.new(highest_budget: if is_highest { budget } else { none }),
     routes: Routes.new(),
     starts,
     due: none,
@@ -215,7 +217,8 @@ fn CheapestFirst.yield_cheapest(edit self) -> Arrival<N>? {
 // It isn't an advance. A higher budget brings back what a lower one left out, even if the walk was
 // over.
 pub fn CheapestFirst.set_budget(edit self, budget: Size?) -> Bool {
-  claim if @frontier.ceiling is some(highest) and not (budget is some(most) and most <= highest) {
+  claim if @frontier.highest_budget is some(highest)
+      and not (budget is some(most) and most <= highest) {
     not result
   } else {
     result == every id in 0..@routes.size() { is_within(@routes.cost(id), budget) }
@@ -223,7 +226,10 @@ pub fn CheapestFirst.set_budget(edit self, budget: Size?) -> Bool {
 
   claim identical(self, if result { CheapestFirst { ..old self, budget } } else { old self })
 
-  if not is_within(@dearest, budget) or not is_no_higher(budget, @frontier.ceiling) { return false }
+  if not is_within(@dearest, budget) or not is_no_higher(budget, @frontier.highest_budget) {
+    return false
+  }
+
   @budget = budget
   true
 }
@@ -268,12 +274,6 @@ pub fn CheapestFirst.route_to<N: Key + Copy + Owned, M: Copy + Owned>(
 }
 
 // The claims are written in terms of these definitions, which are never compiled.
-
-internal spec fn CheapestFirst.memory(self) -> Routes<N, M> { @routes }
-
-internal spec fn CheapestFirst.ways(self) -> Frontier<N, M> { @frontier }
-
-internal spec fn CheapestFirst.spending_limit(self) -> Size? { @budget }
 
 internal spec fn CheapestFirst.is_start(self, node: N) -> Bool { @all_starts.has(node) }
 
@@ -334,7 +334,7 @@ spec fn CheapestFirst.has_real_ways(self) -> Bool {
 // budget could let the way in, or the one that's kept is as cheap.
 spec fn CheapestFirst.covers(self, node: N, cost: Int) -> Bool {
   @has_left(node)
-    or (@frontier.ceiling is some(most) and cost > most)
+    or (@frontier.highest_budget is some(most) and cost > most)
     or (@is_at(node) and @cost_of(node) <= cost)
     or (@frontier.way_of(node) is some(way) and way.cost <= cost)
 }
@@ -342,7 +342,7 @@ spec fn CheapestFirst.covers(self, node: N, cost: Int) -> Bool {
 // Whether all that the earlier walk had yielded is still here, unchanged.
 internal spec fn CheapestFirst.keeps(self, earlier: CheapestFirst<N, M>) -> Bool {
   @budget == earlier.budget
-    and @frontier.ceiling == earlier.frontier.ceiling
+    and @frontier.highest_budget == earlier.frontier.highest_budget
     and @all_starts == earlier.all_starts
     and @routes.keeps(earlier.routes)
     and every node: N {

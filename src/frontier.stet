@@ -1,9 +1,11 @@
 // The nodes that a cheapest-first walk has been told of: the best way to each that's waiting, and
 // which is next.
 
+import ./budget { is_within }
+import ./cost { Cost, Total }
 import ./queue { Queue }
 import ./routes { Way }
-import ./ticket { Cost, Rank, Ticket, Total, goes_before, is_within }
+import ./ticket { Rank, Ticket, goes_before }
 import ./tree { Id }
 
 // When a node is yielded, its way moves to the walk's Routes, and its Id there is left behind. That
@@ -22,18 +24,18 @@ pub type Frontier<N: Key + Copy + Owned, M: Owned> {
   // first.
   deferred: Heap<Ticket>,
   // The highest budget that the walk can ever have, if it was told one.
-  pub readonly ceiling: Size?,
+  pub readonly highest_budget: Size?,
 }
   claim is_heap(@deferred.items(), goes_before)
 
   // Nothing is kept that no budget could let in.
   claim every slot in 0..@entries.size {
-    if @entries.value_at(slot).status is :waiting(way) { is_within(way.cost, @ceiling) }
+    if @entries.value_at(slot).status is :waiting(way) { is_within(way.cost, @highest_budget) }
   }
 
-  claim every ticket in @deferred.items() { is_within(ticket.cost(), @ceiling) }
+  claim every ticket in @deferred.items() { is_within(ticket.cost(), @highest_budget) }
   claim every ticket: Ticket {
-    if @queue.has(ticket) { is_within(ticket.cost(), @ceiling) }
+    if @queue.has(ticket) { is_within(ticket.cost(), @highest_budget) }
   }
 
   // No ticket is better than its node's way, and each waiting node has one that's as good.
@@ -66,10 +68,10 @@ pub type Frontier<N: Key + Copy + Owned, M: Owned> {
     }
   }
 
-pub fn Frontier.new(ceiling: Size?) -> Frontier<N, M> {
+pub fn Frontier.new(highest_budget: Size?) -> Frontier<N, M> {
   claim every node: N { result.entry(node) is none }
 
-  Frontier { entries: Map(), queue: Queue.new(), deferred: Heap(), ceiling }
+  Frontier { entries: Map(), queue: Queue.new(), deferred: Heap(), highest_budget }
 }
 
 // Returns a node's Id, or none if it hasn't been yielded.
@@ -84,7 +86,7 @@ pub fn Frontier.find(self, node: N) -> Id? {
 fn Entry.would_gain_from(self, cost: Total) -> Bool { @status is :waiting(way) and cost < way.cost }
 
 // Keeps this way if the node is new, or is waiting with a dearer one. It's kept even if it's over
-// the budget, since a later one may be higher, but not if it's over the ceiling.
+// the budget, since a later one may be higher, but not if it's over the highest one.
 pub fn Frontier.offer(
   edit self,
   node: N,
@@ -99,7 +101,7 @@ pub fn Frontier.offer(
     other == node or identical(@entry(other), (old self).entry(other))
   }
 
-  claim if not is_within((old way).cost, @ceiling) {
+  claim if not is_within((old way).cost, @highest_budget) {
     identical(self, old self)
   } else if (old self).entry(node) is some(known) and not known.would_gain_from((old way).cost) {
     identical(@entry(node), known)
@@ -110,7 +112,7 @@ pub fn Frontier.offer(
   claim if (old self).entry(node)?.estimate is some(first) { @entry(node)?.estimate == first }
   claim if (old self).agrees_with(estimate) { @agrees_with(estimate) }
 
-  if not is_within(way.cost, @ceiling) { return }
+  if not is_within(way.cost, @highest_budget) { return }
 
   cost = way.cost
   var slot = @entries.size

@@ -1,7 +1,8 @@
 // A priority queue of tickets that can be given a different budget at each pop.
 
+import ./budget { is_within }
 import ./rack { Rack }
-import ./ticket { Ticket, goes_before, is_no_later, is_within }
+import ./ticket { Ticket, goes_before, is_no_later }
 
 pub type Queue {
   heap: Heap<Ticket>,

@@ -1,5 +1,6 @@
 import random
-import ./ticket { Rank, Total }
+import ./cost { Total }
+import ./ticket { Rank }
 
 // Pushes and pops at random, beside a plain list. Costs and budgets are multiples of the unit.
 fn check_against_a_list(seed: Int, spread: Size, unit: Total) {

@@ -5,7 +5,9 @@
 // it takes time in proportion to the logarithms of the costs and of the number of tickets. They use
 // loops, since a recursive call can't be proved not to overflow the stack.
 
-import ./ticket { Ticket, Total, goes_before, is_no_later, is_within }
+import ./budget { is_within }
+import ./cost { Total }
+import ./ticket { Ticket, goes_before, is_no_later }
 
 type Shelf {
   low: Total,

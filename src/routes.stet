@@ -1,7 +1,7 @@
 // The nodes that a cheapest-first walk has yielded, and the route to each. It's to that walk what a
 // Tree is to the others.
 
-import ./ticket { Total }
+import ./cost { Total }
 import ./tree { Id }
 
 // A node that the walk has yielded, with the number of edges on its route, and their total cost.

@@ -119,12 +119,12 @@ pub fn tour(atlas: Atlas, steps: Size, goal: Int, rival: Trail) -> Tour {
   var walk = CheapestFirst<Int, Int>.new(atlas.starts, atlas.budget, atlas.is_highest)
   var budget = atlas.budget, arrivals = List<Arrival<Int>>(), is_over = false
   for step in 0..steps {
-    invariant is_walk_of(walk, atlas) and walk.spending_limit() == budget
+    invariant is_walk_of(walk, atlas) and walk.budget == budget
     invariant has_pruned(walk, atlas)
     invariant if atlas.changes.is_empty() { budget == atlas.budget }
-    invariant arrivals.size <= step and arrivals.size == walk.memory().size()
+    invariant arrivals.size <= step and arrivals.size == walk.routes.size()
     invariant is_over or arrivals.size >= step - atlas.changes.size
-    invariant every id, arrival in arrivals { walk.memory().arrival(id) == arrival }
+    invariant every id, arrival in arrivals { walk.routes.arrival(id) == arrival }
     invariant if is_rival and is_fair(atlas) { keeps_up_with(walk, rival, except: none) }
     invariant if is_over { walk.is_over() }
 
@@ -151,7 +151,7 @@ pub fn tour(atlas: Atlas, steps: Size, goal: Int, rival: Trail) -> Tour {
 
   proof tour_is_no_longer(walk, atlas, arrivals)
   route = walk.route_to(goal)
-  proof if walk.ways().id_of(goal) is some(id) { lineage_is_a_route(walk, atlas, id) }
+  proof if walk.frontier.id_of(goal) is some(id) { lineage_is_a_route(walk, atlas, id) }
 
   Tour {
     arrivals,
@@ -195,11 +195,11 @@ fn try_budgets(
   budgets: [Size?],
   atlas: Atlas,
 ) {
-  proved require is_walk_of(walk, atlas), walk.spending_limit() == budget
+  proved require is_walk_of(walk, atlas), walk.budget == budget
 
   claim never panics
-  claim is_walk_of(walk, atlas) and walk.spending_limit() == budget
-  claim identical(walk.memory(), (old walk).memory()) and identical(walk.ways(), (old walk).ways())
+  claim is_walk_of(walk, atlas) and walk.budget == budget
+  claim identical(walk.routes, (old walk).routes) and identical(walk.frontier, (old walk).frontier)
   claim every node: Int { walk.is_at(node) == (old walk).is_at(node) }
 
   for wanted in budgets {
@@ -225,8 +225,8 @@ fn advance(edit walk: CheapestFirst<Int, Int>, atlas: Atlas) -> Arrival<Int>? {
 // Whether all that the walk has been told came from this atlas.
 spec fn is_walk_of(walk: CheapestFirst<Int, Int>, atlas: Atlas) -> Bool {
   walk.agrees_with(node => edges_from(atlas, node))
-    and walk.ways().ceiling == (if atlas.is_highest { atlas.budget } else { none })
-    and walk.ways().agrees_with(node => estimate_of(atlas, node))
+    and walk.frontier.highest_budget == (if atlas.is_highest { atlas.budget } else { none })
+    and walk.frontier.agrees_with(node => estimate_of(atlas, node))
     and (every node: Int { walk.is_start(node) == atlas.starts.has(node) })
     and every node: Int {
       if walk.has_left(node) { walk.has_asked(node) == not atlas.pruned.has(node) }
@@ -293,8 +293,8 @@ proof fn newest_keeps_up(walk: CheapestFirst<Int, Int>, atlas: Atlas, trail: Tra
 
 proof fn trails_are_found(walk: CheapestFirst<Int, Int>, atlas: Atlas, trail: Trail, at: Int) {
   require is_walk_of(walk, atlas), is_trail(atlas, trail), 0 <= at < trail.nodes.size
-  require walk.is_over(), is_within_budget(walk.spending_limit(), trail.totals[at])
-  require walk.spending_limit() is none or keeps_up_with(walk, trail, except: none)
+  require walk.is_over(), is_within_budget(walk.budget, trail.totals[at])
+  require walk.budget is none or keeps_up_with(walk, trail, except: none)
   decreases at
 
   claim walk.has_yielded(trail.nodes[at])
@@ -303,25 +303,25 @@ proof fn trails_are_found(walk: CheapestFirst<Int, Int>, atlas: Atlas, trail: Tr
 }
 
 proof fn lineage_is_a_route(walk: CheapestFirst<Int, Int>, atlas: Atlas, id: Id) {
-  require is_walk_of(walk, atlas), id < walk.memory().size()
+  require is_walk_of(walk, atlas), id < walk.routes.size()
   decreases id
 
-  spec stops = walk.memory().lineage(id)
+  spec stops = walk.routes.lineage(id)
 
-  claim is_route(atlas, stops, walk.memory().moves_to(id), totals_of(walk, stops))
+  claim is_route(atlas, stops, walk.routes.moves_to(id), totals_of(walk, stops))
 
-  if walk.memory().way(id).link is some(link) { lineage_is_a_route(walk, atlas, link.parent) }
+  if walk.routes.way(id).link is some(link) { lineage_is_a_route(walk, atlas, link.parent) }
 }
 
 proof fn tour_is_no_longer(walk: CheapestFirst<Int, Int>, atlas: Atlas, arrivals: [Arrival<Int>]) {
-  require is_walk_of(walk, atlas), arrivals.size == walk.memory().size()
-  require every id, arrival in arrivals { walk.memory().arrival(id) == arrival }
+  require is_walk_of(walk, atlas), arrivals.size == walk.routes.size()
+  require every id, arrival in arrivals { walk.routes.arrival(id) == arrival }
 
   claim arrivals.size <= places(atlas).size
 
   prove every id, arrival in arrivals { places(atlas).has(arrival.node) } by {
-    if walk.memory().way(id).link is some(link) {
-      target_is_a_place(atlas, walk.memory().node(link.parent), arrival.node)
+    if walk.routes.way(id).link is some(link) {
+      target_is_a_place(atlas, walk.routes.node(link.parent), arrival.node)
     }
   }
 
