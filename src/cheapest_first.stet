@@ -124,6 +124,8 @@ pub fn CheapestFirst.next<N: Key + Copy + Owned, M: Owned, E>(
   @yield_cheapest()
 }
 
+// This is `pub` only because a default has to be as public as the function that has it. walks.stet
+// doesn't offer it.
 pub fn no_estimate<N>(_node: N) -> Cost { 0 }
 
 fn CheapestFirst.offer_starts(edit self, estimate: fn(N) -> Cost) {
@@ -176,6 +178,10 @@ fn CheapestFirst.offer_steps(
 }
 
 // Lets in the nodes that were listed over an earlier budget, and are within this one.
+//
+// It only wraps the frontier's, for the proofs: a method begins with the walk's claims, which bound
+// each cost. Without it, neither the package nor an importer proves that cost plus estimate can't
+// overflow.
 fn CheapestFirst.admit(edit self, estimate: fn(N) -> Cost) {
   require @due is none
 
@@ -217,6 +223,8 @@ fn CheapestFirst.yield_cheapest(edit self) -> Arrival<N>? {
 // It isn't an advance. A higher budget brings back what a lower one left out, even if the walk was
 // over.
 pub fn CheapestFirst.set_budget(edit self, budget: Size?) -> Bool {
+  // This spells out what `is_no_higher` tests, on purpose. If it called that, a slip there would
+  // change both the code and its claim, and they'd still agree.
   claim if @frontier.highest_budget is some(highest)
       and not (budget is some(most) and most <= highest) {
     not result

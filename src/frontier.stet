@@ -1,5 +1,18 @@
 // The nodes that a cheapest-first walk has been told of: the best way to each that's waiting, and
 // which is next.
+//
+// Each node has an entry, and a waiting one has a ticket too, which is in one of three places:
+//
+// 1. `deferred` has it if the node has been over the budget ever since it was listed. The walk
+//    can't ask for its estimate yet, so it has no place in the order. When the budget allows it, or
+//    a cheaper way is offered that's within the budget, the node is estimated and moves on to the
+//    queue.
+// 2. The queue's heap has it once the node is estimated. `take_first` yields from here.
+// 3. The queue's rack has it if its turn came when a lower budget had left it out again. It has its
+//    place in the order, and goes back to the heap when it's the first on the rack that's within
+//    the budget.
+//
+// A way that's over the highest budget gets neither an entry nor a ticket.
 
 import ./budget { is_within }
 import ./cost { Cost, Total }
@@ -20,8 +33,8 @@ pub type Frontier<N: Key + Copy + Owned, M: Owned> {
   // A node gets another ticket for each better way. That one comes out first, so the older ones are
   // left where they are, and skipped when their turn comes.
   queue: Queue,
-  // The tickets of the nodes that have no estimate. They count it as 0, so the cheapest comes
-  // first.
+  // The tickets of the nodes that have no estimate. Each pretends that it's 0, so that the order of
+  // tickets puts the cheapest first, and `admit` can stop at the first that's over the budget.
   deferred: Heap<Ticket>,
   // The highest budget that the walk can ever have, if it was told one.
   pub readonly highest_budget: Size?,
@@ -95,8 +108,6 @@ pub fn Frontier.offer(
   budget: Size?,
   estimate: fn(N) -> Cost,
 ) {
-  require way.cost >= 0
-
   claim every other: N {
     other == node or identical(@entry(other), (old self).entry(other))
   }
@@ -133,6 +144,10 @@ pub fn Frontier.offer(
 }
 
 // Returns a ticket for the way that's kept to a node, which gets its estimate if it has none yet.
+//
+// It isn't a method, because the Frontier's claims don't hold until that ticket is queued, and a
+// method can only be called while they do. It's `inline` so that the compiler sees that each
+// caller's slot exists, and keeps no guards for it.
 inline fn issue_ticket<N: Key + Copy + Owned, M: Owned>(
   edit entries: Map<N, Entry<M>>,
   slot: Size,

@@ -1,4 +1,5 @@
-// A priority queue of tickets that can be given a different budget at each pop.
+// A priority queue of tickets that can be given a different budget at each pop. frontier.stet says
+// how a node passes through it.
 
 import ./budget { is_within }
 import ./rack { Rack }

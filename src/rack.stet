@@ -1,4 +1,5 @@
 // Holds tickets, and finds the first one that's within any budget without going over the others.
+// A Queue keeps the tickets here that a lower budget has made it pass over.
 //
 // It's a priority search tree. Each shelf is for a range of costs, which the two shelves below it
 // share out, and holds a ticket that goes before all of theirs. Each call follows one path down, so
