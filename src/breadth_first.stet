@@ -85,5 +85,5 @@ pub fn BreadthFirst.prune(edit self) {
 // Returns the nodes from a start to this one, including both, or none if it hasn't been yielded.
 pub fn BreadthFirst.path_to(self, node: N) -> List<N>? { @tree.path_to(node) }
 
-// All that the walk remembers, for proved.stet.
+// The nodes that the walk has yielded, and what it has been told of the graph, for the proofs.
 internal spec fn BreadthFirst.memory(self) -> Tree<N> { @tree }

@@ -48,12 +48,12 @@ pub type CheapestFirst<N: Key + Copy + Owned, M: Owned> {
 
   // Nothing has been dropped.
   claim every node: N {
-    if @is_start(node) { @starts.has(node) or @covers(node, 0) }
+    if @is_start(node) { @starts.has(node) or @has_no_use_for(node, 0) }
   }
 
   claim every id, answer in @answers {
     id < @routes.size()
-      and every step in answer { @covers(step.target, @routes.cost(id) + step.cost) }
+      and every step in answer { @has_no_use_for(step.target, @routes.cost(id) + step.cost) }
   }
 
   // The node that's due beat all that were waiting.
@@ -136,7 +136,7 @@ fn CheapestFirst.offer_starts(edit self, estimate: fn(N) -> Cost) {
   for position, start in @starts {
     invariant @frontier.improves_on(old @frontier) and @has_real_ways()
     invariant position > 0 or identical(@frontier, old @frontier)
-    invariant every earlier in 0..position { @covers(@starts[earlier], 0) }
+    invariant every earlier in 0..position { @has_no_use_for(@starts[earlier], 0) }
     invariant if (old @frontier).agrees_with(estimate) { @frontier.agrees_with(estimate) }
 
     way = Way<M> { cost: 0, link: none }
@@ -167,7 +167,7 @@ fn CheapestFirst.offer_steps(
   for position, step in take steps {
     invariant @frontier.improves_on(old @frontier) and @has_real_ways()
     invariant every earlier in (old steps)[..position] {
-      @covers(earlier.target, paid + earlier.cost)
+      @has_no_use_for(earlier.target, paid + earlier.cost)
     }
 
     invariant if (old @frontier).agrees_with(estimate) { @frontier.agrees_with(estimate) }
@@ -340,7 +340,7 @@ spec fn CheapestFirst.has_real_ways(self) -> Bool {
 
 // Whether the walk has no use for a way of this cost: it has already gone on from the node, no
 // budget could let the way in, or the one that's kept is as cheap.
-spec fn CheapestFirst.covers(self, node: N, cost: Int) -> Bool {
+spec fn CheapestFirst.has_no_use_for(self, node: N, cost: Int) -> Bool {
   @has_left(node)
     or (@frontier.highest_budget is some(most) and cost > most)
     or (@is_at(node) and @cost_of(node) <= cost)

@@ -1,10 +1,10 @@
-import ./frame { Frame, enter, is_on_route, is_route, work_left }
+import ./frame { Frame, enter, is_on_stack, is_stack, work_left }
 import ./tree { Id, Tree, Visit, lineage_lists_ancestors }
 
 // Where an edge's target stood when the walk followed that edge.
 pub type EdgeKind =
   | tree     // It was new, and is yielded next.
-  | back     // It was on the route to the source, or was the source, so the edge closes a cycle.
+  | back     // It was on the path to the source, or was the source, so the edge closes a cycle.
   | forward  // It was finished, and had been reached through the source.
   | cross    // It was finished, and had been reached before the source.
 
@@ -13,9 +13,9 @@ pub data Edge<N> { source: N, target: N, kind: EdgeKind }
 // A node's `visit` and `finish` enclose its edges, and all that the walk first reached by them.
 pub type Event<N> = visit(Visit<N>) | edge(Edge<N>) | finish(N)
 
-// An event that gives a node on the route by its Id. A large node may have many edges, and `next`
+// An event that gives a node on the stack by its Id. A large node may have many edges, and `next`
 // passes over them without paying for a copy of it at each.
-type Step<N> = visit(Visit<N>) | edge(Id, N, EdgeKind) | finish(Id)
+type EventById<N> = visit(Visit<N>) | edge(Id, N, EdgeKind) | finish(Id)
 
 // A walk that follows each route as far as it goes before it backs up, as a recursive search would.
 // It asks for a node's successors at most once.
@@ -24,28 +24,28 @@ pub type DepthFirst<N: Key + Copy + Owned> {
   // The starts that haven't been looked at yet, last first.
   starts: List<N>,
   // A frame's index is its node's depth.
-  route: List<Frame<N>>,
+  stack: List<Frame<N>>,
   // The target of the tree edge that has just been reported.
   discovered: N?,
 }
-  claim @tree.is_sound() and is_route(@route, @tree)
+  claim @tree.is_sound() and is_stack(@stack, @tree)
   claim if @discovered is some(node) {
     not @tree.has(node)
       and not @tree.can_prune
-      and @route.last() is some(frame)
+      and @stack.last() is some(frame)
       and @tree.may_expand(frame.id)
   }
-  claim if @tree.is_steady() and @discovered is some(node) { @tree.leads(@route.last()?.id, node) }
+  claim if @tree.is_steady() and @discovered is some(node) { @tree.leads(@stack.last()?.id, node) }
   claim every start in @starts { @tree.leads(none, start) }
-  claim is_nested(@route, @tree)
+  claim is_nested(@stack, @tree)
 
   // Nothing has been dropped: each start and each edge has been followed, or is still waiting.
   claim @tree.reaches(none, @starts)
   claim if @tree.is_steady() {
-    every id in 0..@tree.size() { is_on_route(@route, @tree, id) or @tree.reaches(id, []) }
+    every id in 0..@tree.size() { is_on_stack(@stack, @tree, id) or @tree.reaches(id, []) }
   }
   claim if @tree.is_steady() {
-    every frame in @route {
+    every frame in @stack {
       if frame.pending is some(pending) {
         @tree.has_asked(frame.id) and every node: N {
           if @tree.leads(frame.id, node) {
@@ -63,7 +63,7 @@ pub fn DepthFirst.new(starts: [N], limit: Size? = none) -> DepthFirst<N> {
   DepthFirst {
     tree: Tree.new(starts, limit),
     starts: starts.reversed(),
-    route: [],
+    stack: [],
     discovered: none,
   }
 }
@@ -80,12 +80,12 @@ pub fn DepthFirst.next<N: Key + Copy + Owned, E>(
   claim if (old @tree).agrees_with(successors) { @tree.agrees_with(successors) }
   claim if succeeds and result is none and @tree.is_steady() { @tree.is_closed() }
 
-  while @step(successors) is some(step) {
-    decreases (@route.size, work_left(@route))
+  while @step(successors) is some(event) {
+    decreases (@stack.size, work_left(@stack))
     invariant @tree.has_recorded(old @tree, none)
     invariant if (old @tree).agrees_with(successors) { @tree.agrees_with(successors) }
 
-    if step is :visit(visit) { return visit }
+    if event is :visit(visit) { return visit }
   }
 
   none
@@ -125,7 +125,7 @@ pub fn DepthFirst.next_event<N: Key + Copy + Owned, E>(
 fn DepthFirst.step<N: Key + Copy + Owned, E>(
   edit self,
   successors: fn(N) -> List<N> fails E,
-) -> Step<N>? fails E {
+) -> EventById<N>? fails E {
   claim @can_prune() == (succeeds and result is some(:visit(_)))
   claim if succeeds and result is some(:visit(visit)) {
     @tree.has_recorded(old @tree, visit)
@@ -158,8 +158,8 @@ fn DepthFirst.step<N: Key + Copy + Owned, E>(
   claim if succeeds and @tree.is_steady() {
     every id in 0..@tree.size() {
       every node: N {
-        if (id == old @tree.size() or (old self).is_waiting(id, node))
-            and not @is_waiting(id, node) {
+        if (id == old @tree.size() or (old self).has_yet_to_follow(id, node))
+            and not @has_yet_to_follow(id, node) {
           @tree.has_asked(id)
             and (not @tree.leads(id, node)
               or result is some(:edge(source, target, _)) and source == id and target == node)
@@ -168,12 +168,12 @@ fn DepthFirst.step<N: Key + Copy + Owned, E>(
     }
   }
 
-  claim if succeeds and result is none { @route.is_empty() }
+  claim if succeeds and result is none { @stack.is_empty() }
 
   // A step that yields no node makes progress, so `next` can't go on forever.
-  claim if succeeds and result is some(:finish(_)) { @route.size < old @route.size }
+  claim if succeeds and result is some(:finish(_)) { @stack.size < old @stack.size }
   claim if succeeds and result is some(:edge(_, _, _)) {
-    @route.size == old @route.size and work_left(@route) < work_left(old @route)
+    @stack.size == old @stack.size and work_left(@stack) < work_left(old @stack)
   }
 
   claim if succeeds and result is some(:edge(source, target, kind)) {
@@ -182,16 +182,16 @@ fn DepthFirst.step<N: Key + Copy + Owned, E>(
   }
 
   @tree.resume()
-  if @discovered.take() is some(node) { return :visit(enter(edit @route, edit @tree, node)) }
-  edit frame = @route.last() else return :visit(try @enter_next_start())
+  if @discovered.take() is some(node) { return :visit(enter(edit @stack, edit @tree, node)) }
+  edit frame = @stack.last() else return :visit(try @enter_next_start())
   source = frame.id
   if frame.next_successor(edit @tree, successors) is some(target) {
-    kind = classify(@route, @tree, source, target)
+    kind = classify(@stack, @tree, source, target)
     if kind is :tree { @discovered = target }
     return :edge(source, target, kind)
   }
 
-  _ = @route.pop()
+  _ = @stack.pop()
   :finish(source)
 }
 
@@ -206,7 +206,7 @@ pub fn DepthFirst.prune(edit self) {
   @tree.prune_newest()
 }
 
-// Returns the route that the walk took from a start to this node, including both, or none if the
+// Returns the path that the walk took from a start to this node, including both, or none if the
 // node hasn't been yielded.
 pub fn DepthFirst.path_to(self, node: N) -> List<N>? { @tree.path_to(node) }
 
@@ -231,54 +231,54 @@ pub fn DepthFirst.cycle_of(self, edge: Edge<N>) -> List<N>? {
   if cycle.first() == edge.target { cycle } else { none }
 }
 
-// Classifies an edge from the node at the end of the route.
+// Classifies an edge from the node on top of the stack.
 fn classify<N: Key + Copy + Owned>(
-  route: [Frame<N>],
+  stack: [Frame<N>],
   tree: Tree<N>,
   source: Id,
   target: N,
 ) -> EdgeKind {
-  spec is_source = is_route(route, tree) and is_nested(route, tree) and route.last()?.id == source
+  spec is_source = is_stack(stack, tree) and is_nested(stack, tree) and stack.last()?.id == source
 
   claim if is_source { result == kind_of(tree, source, target) }
-  claim if tree.find(target) is some(id) and is_on_route(route, tree, id) { result is :back }
+  claim if tree.find(target) is some(id) and is_on_stack(stack, tree, id) { result is :back }
 
   id = tree.find(target) else return :tree
-  proof if is_source { ancestors_are_the_route(route, tree, route.size - 1, id) }
+  proof if is_source { ancestors_are_the_stack(stack, tree, stack.size - 1, id) }
   proof if is_source and id >= source { later_nodes_descend(tree, source, id) }
-  if route.get(tree.depth(id))?.id == id { :back } else if id > source { :forward } else { :cross }
+  if stack.get(tree.depth(id))?.id == id { :back } else if id > source { :forward } else { :cross }
 }
 
 fn DepthFirst.enter_next_start(edit self) -> Visit<N>? {
-  require @route.is_empty()
+  require @stack.is_empty()
 
   claim @tree.has_recorded(old @tree, result) and @tree.has_same_answers(old @tree)
-  claim if result is none { @starts.is_empty() and @route.is_empty() }
+  claim if result is none { @starts.is_empty() and @stack.is_empty() }
   claim if result is not none {
-    @route.size == 1 and @route[0].id == old @tree.size() and @route[0].pending is none
+    @stack.size == 1 and @stack[0].id == old @tree.size() and @stack[0].pending is none
   }
 
   claim @tree.can_prune == (result is not none or old @tree.can_prune)
 
   while @starts.pop() is some(start) {
-    if not @tree.has(start) { return enter(edit @route, edit @tree, start) }
+    if not @tree.has(start) { return enter(edit @stack, edit @tree, start) }
   }
 
   none
 }
 
-// All that the walk remembers, for proved.stet.
+// The nodes that the walk has yielded, and what it has been told of the graph, for the proofs.
 internal spec fn DepthFirst.memory(self) -> Tree<N> { @tree }
 
-internal spec fn DepthFirst.frames(self) -> [Frame<N>] { @route }
+internal spec fn DepthFirst.frames(self) -> [Frame<N>] { @stack }
 
 // Whether a node has been yielded, and isn't finished.
-internal spec fn DepthFirst.is_open(self, id: Id) -> Bool { is_on_route(@route, @tree, id) }
+internal spec fn DepthFirst.is_open(self, id: Id) -> Bool { is_on_stack(@stack, @tree, id) }
 
 // Whether the walk has yet to follow this edge, supposing that the graph has it.
-internal spec fn DepthFirst.is_waiting(self, source: Id, target: N) -> Bool {
+internal spec fn DepthFirst.has_yet_to_follow(self, source: Id, target: N) -> Bool {
   @is_open(source)
-    and if @route[@tree.depth(source)].pending is some(pending) {
+    and if @stack[@tree.depth(source)].pending is some(pending) {
       pending.has(target)
     } else {
       true
@@ -292,11 +292,11 @@ spec fn kind_of<N: Key + Copy + Owned>(tree: Tree<N>, source: Id, target: N) -> 
   if tree.is_ancestor(source, id) { :forward } else { :cross }
 }
 
-// Whether each node that came after one on the route was reached from that one, or from a later
+// Whether each node that came after one on the stack was reached from that one, or from a later
 // one.
-spec fn is_nested<N: Key + Copy + Owned>(route: [Frame<N>], tree: Tree<N>) -> Bool {
-  every depth, frame in route {
-    (every above in 0..depth { route[above].id < frame.id }) and encloses(tree, frame.id)
+spec fn is_nested<N: Key + Copy + Owned>(stack: [Frame<N>], tree: Tree<N>) -> Bool {
+  every depth, frame in stack {
+    (every above in 0..depth { stack[above].id < frame.id }) and encloses(tree, frame.id)
   }
 }
 
@@ -315,17 +315,17 @@ proof fn later_nodes_descend<N: Key + Copy + Owned>(tree: Tree<N>, ancestor: Id,
   }
 }
 
-proof fn ancestors_are_the_route<N: Key + Copy + Owned>(
-  route: [Frame<N>],
+proof fn ancestors_are_the_stack<N: Key + Copy + Owned>(
+  stack: [Frame<N>],
   tree: Tree<N>,
   depth: Int,
   id: Id,
 ) {
-  require is_route(route, tree), 0 <= depth < route.size, id < tree.size()
+  require is_stack(stack, tree), 0 <= depth < stack.size, id < tree.size()
   decreases depth
 
-  claim tree.is_ancestor(id, route[depth].id)
-    == (tree.depth(id) <= depth and route[tree.depth(id)].id == id)
+  claim tree.is_ancestor(id, stack[depth].id)
+    == (tree.depth(id) <= depth and stack[tree.depth(id)].id == id)
 
-  if depth > 0 { ancestors_are_the_route(route, tree, depth - 1, id) }
+  if depth > 0 { ancestors_are_the_stack(stack, tree, depth - 1, id) }
 }

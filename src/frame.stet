@@ -1,6 +1,7 @@
 import ./tree { Id, Tree, Visit }
 
-// A node on the route that a walk is exploring. A list of these takes the place of the call stack.
+// A node that a walk is in the middle of exploring. A stack of these, from a start down, takes the
+// place of the call stack.
 pub type Frame<N: Key + Copy + Owned> {
   pub readonly id: Id,
   // Its successors that haven't been looked at yet, last first. It's none until the walk moves on
@@ -23,21 +24,21 @@ pub fn Frame.next_successor<N: Key + Copy + Owned, E>(
   pending.pop()
 }
 
-// Extends the route to a node that's new.
+// Yields a node that's new, and pushes its frame.
 pub fn enter<N: Key + Copy + Owned>(
-  edit route: List<Frame<N>>,
+  edit stack: List<Frame<N>>,
   edit tree: Tree<N>,
   take node: N,
 ) -> Visit<N> {
-  parent = route.last()?.id
-  route.push(Frame.new(tree.size()))
+  parent = stack.last()?.id
+  stack.push(Frame.new(tree.size()))
   tree.add(node, parent)
 }
 
-// A number that falls each time that the end of the route hands out a successor. Only the proofs
+// A number that falls each time that the top of the stack hands out a successor. Only the proofs
 // that a step ends use it. If it were a `spec fn`, an importer's check couldn't follow them.
-pub fn work_left<N: Key + Copy + Owned>(route: [Frame<N>]) -> Int {
-  if route.size > 0 { route[route.size - 1].work_left() } else { 0 }
+pub fn work_left<N: Key + Copy + Owned>(stack: [Frame<N>]) -> Int {
+  if stack.size > 0 { stack[stack.size - 1].work_left() } else { 0 }
 }
 
 // Until a node has been asked about, it counts as having more successors than a list can hold.
@@ -47,11 +48,11 @@ fn Frame.work_left(self) -> Int {
 
 // Whether the frames lead down the tree from a start, and hold no successors of a node that's
 // pruned, or still could be, or is at the limit.
-pub spec fn is_route<N: Key + Copy + Owned>(route: [Frame<N>], tree: Tree<N>) -> Bool {
-  every depth, frame in route {
+pub spec fn is_stack<N: Key + Copy + Owned>(stack: [Frame<N>], tree: Tree<N>) -> Bool {
+  every depth, frame in stack {
     frame.id < tree.size()
       and tree.depth(frame.id) == depth
-      and (depth == 0 or tree.parent(frame.id) == route[depth - 1].id)
+      and (depth == 0 or tree.parent(frame.id) == stack[depth - 1].id)
       and if frame.pending is some(pending) {
         (pending.is_empty() or tree.may_expand(frame.id))
           and (not tree.is_steady() or every node in pending { tree.leads(frame.id, node) })
@@ -62,6 +63,6 @@ pub spec fn is_route<N: Key + Copy + Owned>(route: [Frame<N>], tree: Tree<N>) ->
   }
 }
 
-pub spec fn is_on_route<N: Key + Copy + Owned>(route: [Frame<N>], tree: Tree<N>, id: Id) -> Bool {
-  id < tree.size() and tree.depth(id) < route.size and route[tree.depth(id)].id == id
+pub spec fn is_on_stack<N: Key + Copy + Owned>(stack: [Frame<N>], tree: Tree<N>, id: Id) -> Bool {
+  id < tree.size() and tree.depth(id) < stack.size and stack[tree.depth(id)].id == id
 }

@@ -1,4 +1,4 @@
-import ./frame { Frame, enter, is_on_route, is_route, work_left }
+import ./frame { Frame, enter, is_on_stack, is_stack, work_left }
 import ./tree { Id, Tree, Visit }
 
 // A walk that goes depth first in rounds, each one edge deeper than the last, and yields the nodes
@@ -14,26 +14,26 @@ pub type IterativeDeepening<N: Key + Copy + Owned> {
   // How many of the starts this round has looked at.
   starts_tried: Size,
   // A frame's index is its node's depth.
-  route: List<Frame<N>>,
+  stack: List<Frame<N>>,
   // Whether this round has stopped at a node that a deeper one would expand.
   needs_another_round: Bool,
   // The start or the successor that has been picked to be followed next.
   target: N?,
 }
-  claim @tree.is_sound() and is_route(@route, @tree)
+  claim @tree.is_sound() and is_stack(@stack, @tree)
   claim @last_rounds.size == @tree.size() and @starts_tried <= @starts.size
   claim every node: N { @tree.leads(none, node) == @starts.has(node) }
   claim every id in 0..@tree.size() { @last_rounds[id] <= @round and @tree.depth(id) <= @round }
   claim if @needs_another_round { @round < @tree.size() }
-  claim every depth, frame in @route {
+  claim every depth, frame in @stack {
     @last_rounds[frame.id] == @round and (depth < @round or frame.pending is none)
   }
   claim if @target is some(node) {
-    @route.size <= @round
+    @stack.size <= @round
       and not @tree.can_prune
-      and (not @tree.is_steady() or @tree.leads(@route.last()?.id, node))
+      and (not @tree.is_steady() or @tree.leads(@stack.last()?.id, node))
   }
-  claim if @target is not none and @route.last() is some(frame) { @tree.may_expand(frame.id) }
+  claim if @target is not none and @stack.last() is some(frame) { @tree.may_expand(frame.id) }
 
   // The earlier rounds found all that's above this one's deepest level.
   claim if @tree.is_steady() { @tree.is_complete_to(@round - 1) }
@@ -43,17 +43,17 @@ pub type IterativeDeepening<N: Key + Copy + Owned> {
   claim if @tree.is_steady() {
     every start in @starts[..@starts_tried] {
       is_followed(@tree, @last_rounds, @round, none, start)
-        or (@route.is_empty() and @target == start)
+        or (@stack.is_empty() and @target == start)
     }
   }
   claim if @tree.is_steady() {
-    every depth, frame in @route {
+    every depth, frame in @stack {
       if frame.pending is some(pending) {
         @tree.has_asked(frame.id) and every node: N {
           if @tree.leads(frame.id, node) {
             pending.has(node)
               or is_followed(@tree, @last_rounds, @round, frame.id, node)
-              or (depth == @route.size - 1 and @target == node)
+              or (depth == @stack.size - 1 and @target == node)
           }
         }
       }
@@ -63,7 +63,7 @@ pub type IterativeDeepening<N: Key + Copy + Owned> {
     every id in 0..@tree.size() {
       if @last_rounds[id] == @round
           and @tree.may_expand(id)
-          and not is_on_route(@route, @tree, id) {
+          and not is_on_stack(@stack, @tree, id) {
         if @tree.depth(id) == @round {
           @needs_another_round
         } else {
@@ -84,7 +84,7 @@ pub fn IterativeDeepening.new(starts: [N], limit: Size? = none) -> IterativeDeep
     round: 0,
     last_rounds: [],
     starts_tried: 0,
-    route: [],
+    stack: [],
     needs_another_round: false,
     target: none,
   }
@@ -113,14 +113,14 @@ pub fn IterativeDeepening.next<N: Key + Copy + Owned, E>(
       @tree.size() - @round,
       @unentered(),
       @starts.size - @starts_tried,
-      @route.size,
-      work_left(@route),
+      @stack.size,
+      work_left(@stack),
       if @target is none { 0 } else { 1 },
     )
 
     if @target is not none {
       if @follow_target() is some(visit) { return visit }
-    } else if @route.size > 0 or @starts_tried < @starts.size {
+    } else if @stack.size > 0 or @starts_tried < @starts.size {
       @pick_target(successors)
     } else {
       proof if @tree.is_steady() { round_is_complete(self) }
@@ -144,11 +144,11 @@ pub fn IterativeDeepening.prune(edit self) {
 // Returns the nodes from a start to this one, including both, or none if it hasn't been yielded.
 pub fn IterativeDeepening.path_to(self, node: N) -> List<N>? { @tree.path_to(node) }
 
-// All that the walk remembers, for proved.stet.
+// The nodes that the walk has yielded, and what it has been told of the graph, for the proofs.
 internal spec fn IterativeDeepening.memory(self) -> Tree<N> { @tree }
 
 fn IterativeDeepening.begin_round(edit self) {
-  require @route.is_empty(), @starts_tried >= @starts.size, @target is none, @needs_another_round
+  require @stack.is_empty(), @starts_tried >= @starts.size, @target is none, @needs_another_round
 
   proof if @tree.is_steady() { round_is_complete(self) }
   @round += 1
@@ -156,14 +156,14 @@ fn IterativeDeepening.begin_round(edit self) {
   @needs_another_round = false
 }
 
-// Picks the next start, or the next successor of the node at the end of the route. If that node has
+// Picks the next start, or the next successor of the node on top of the stack. If that node has
 // no more in this round, it backs out of the node instead.
 fn IterativeDeepening.pick_target<N: Key + Copy + Owned, E>(
   edit self,
   successors: fn(N) -> List<N> fails E,
 ) fails E {
   require @target is none and not @tree.can_prune
-  require @route.size > 0 or @starts_tried < @starts.size
+  require @stack.size > 0 or @starts_tried < @starts.size
 
   claim not @tree.can_prune
   claim @tree.has_recorded(old @tree, none)
@@ -171,31 +171,31 @@ fn IterativeDeepening.pick_target<N: Key + Copy + Owned, E>(
 
   // It makes progress, so `next` can't go on forever.
   claim @round == old @round and @last_rounds == old @last_rounds and @starts == old @starts
-  claim if succeeds and (old @route).is_empty() { @starts_tried > old @starts_tried }
-  claim if succeeds and not (old @route).is_empty() {
+  claim if succeeds and (old @stack).is_empty() { @starts_tried > old @starts_tried }
+  claim if succeeds and not (old @stack).is_empty() {
     @starts_tried == old @starts_tried
-      and (@route.size < old @route.size
-        or (@route.size == old @route.size and work_left(@route) < work_left(old @route)))
+      and (@stack.size < old @stack.size
+        or (@stack.size == old @stack.size and work_left(@stack) < work_left(old @stack)))
   }
 
-  if @route.is_empty() {
+  if @stack.is_empty() {
     @target = @starts[@starts_tried]
     @starts_tried += 1
     return
   }
 
-  depth = @route.size - 1
-  edit frame = @route[depth]
+  depth = @stack.size - 1
+  edit frame = @stack[depth]
   if depth < @round {
     @target = frame.next_successor(edit @tree, successors)
   } else if @tree.may_expand(frame.id) {
     @needs_another_round = true
   }
 
-  if @target is none { _ = @route.pop() }
+  if @target is none { _ = @stack.pop() }
 }
 
-// Extends the route to the target if that's worth doing, and returns a Visit if it's new.
+// Enters the target if that's worth doing, and returns a Visit if it's new.
 fn IterativeDeepening.follow_target(edit self) -> Visit<N>? {
   claim never panics
   claim if result is none { @tree.can_prune == old @tree.can_prune }
@@ -207,24 +207,24 @@ fn IterativeDeepening.follow_target(edit self) -> Visit<N>? {
   claim @starts == old @starts and @starts_tried == old @starts_tried
   claim if result is none {
     @unentered() < (old self).unentered()
-      or (@unentered() == (old self).unentered() and identical(@route, old @route))
+      or (@unentered() == (old self).unentered() and identical(@stack, old @stack))
   }
 
   target = try @target.take()
-  parent = @route.last()?.id
+  parent = @stack.last()?.id
   if @tree.find(target) is some(id) {
     // Entering a node only from its parent, and only once, keeps a round linear in the graph's size
     // however many routes there are.
     if @tree.parent(id) == parent and @last_rounds[id] < @round {
       @last_rounds[id] = @round
-      @route.push(Frame.new(id))
+      @stack.push(Frame.new(id))
     }
 
     return none
   }
 
   @last_rounds.push(@round)
-  enter(edit @route, edit @tree, target)
+  enter(edit @stack, edit @tree, target)
 }
 
 // Whether a node is no more than a level below this parent, and has been entered in this round if
@@ -245,7 +245,7 @@ spec fn is_followed<N: Key + Copy + Owned>(
 spec fn IterativeDeepening.unentered(self) -> Int { @last_rounds.count(last => last < @round) }
 
 spec fn IterativeDeepening.has_ended_round(self) -> Bool {
-  @tree.is_steady() and @route.is_empty() and @starts_tried == @starts.size and @target is none
+  @tree.is_steady() and @stack.is_empty() and @starts_tried == @starts.size and @target is none
 }
 
 proof fn round_is_complete<N: Key + Copy + Owned>(walk: IterativeDeepening<N>) {

@@ -136,7 +136,7 @@ spec fn Survey.has_edges(self) -> Bool {
   })
     and every source: Int, target: Int {
       if should_follow(@walk.memory(), @search, source, target) {
-        is_reported(@edges, source, target) or is_waiting(@walk, source, target)
+        is_reported(@edges, source, target) or has_yet_to_follow(@walk, source, target)
       }
     }
 }
@@ -210,8 +210,8 @@ fn step_by_event(edit walk: DepthFirst<Int>, search: Search) -> Event<Int>? {
   // An edge stops waiting only by being reported.
   claim every source: Int, target: Int {
     if should_follow(walk.memory(), search, source, target)
-        and (not before.has(source) or is_waiting(old walk, source, target)) {
-      is_waiting(walk, source, target)
+        and (not before.has(source) or has_yet_to_follow(old walk, source, target)) {
+      has_yet_to_follow(walk, source, target)
         or result is some(:edge(edge)) and edge.source == source and edge.target == target
     }
   }
@@ -252,8 +252,8 @@ spec fn should_follow(tree: Tree<Int>, search: Search, source: Int, target: Int)
     and expands(search, source, tree.depth(id))
 }
 
-spec fn is_waiting(walk: DepthFirst<Int>, source: Int, target: Int) -> Bool {
-  walk.memory().find(source) is some(id) and walk.is_waiting(id, target)
+spec fn has_yet_to_follow(walk: DepthFirst<Int>, source: Int, target: Int) -> Bool {
+  walk.memory().find(source) is some(id) and walk.has_yet_to_follow(id, target)
 }
 
 spec fn is_finished(walk: DepthFirst<Int>, node: Int) -> Bool {
