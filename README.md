@@ -259,7 +259,7 @@ The proofs are for finite graphs whose nodes and moves are Ints, with any starts
 Except in the last list, they take it that your successor function and estimate have no effects, don't
 fail, and always give a node the same answer.
 
-**The first three walks,** with any limit, after any number of steps (src/proved.stet). Here a path
+**The first three walks,** with any limit, after any number of steps (src/proved/paths.stet). Here a path
 stays within the limit, and doesn't go on from a pruned node.
 
 - The walk comes to an end.
@@ -271,7 +271,7 @@ stays within the limit, and doesn't go on from a pruned node.
   limit. Even then it has yielded the starts, and the successors of each node that it yielded, unless
   that node was pruned or at the limit.
 
-**Edges and cycles,** in a depth-first walk that's advanced by `next_event` alone (src/survey.stet):
+**Edges and cycles,** in a depth-first walk that's advanced by `next_event` alone (src/proved/edges_and_cycles.stet):
 
 - Its events come to an end. By then it has reported every edge of each node that it yielded, unless
   that node was pruned or at the limit, and no other edge.
@@ -283,7 +283,7 @@ stays within the limit, and doesn't go on from a pruned node.
   edges. So with no limit, no pruning and no back edge, a build can go in the order that they finish.
 
 **A cheapest-first walk,** with any estimate and any changes of budget, with or without a highest one,
-after any number of steps (src/tour.stet). Here a route doesn't go on from a pruned node, and the budget is
+after any number of steps (src/proved/cheapest_routes.stet). Here a route doesn't go on from a pruned node, and the budget is
 the one in force.
 
 - The walk comes to an end once its budget stops changing. No node is yielded twice, or at a cost

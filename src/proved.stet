@@ -1,7 +1,14 @@
-// This file is only here for its proofs. It drives each kind of walk as a user would, and states
-// the package's promises in terms of the graph alone. Those about edges are in survey.stet, and
-// those about costs are in tour.stet.
-part survey, tour
+// This module is only here for its proofs, and an importer doesn't get it. It drives each kind of
+// walk as a user would, and states the package's promises in terms of the graph alone:
+//
+// - proved/paths.stet: which nodes the breadth-first, depth-first and iterative-deepening walks
+//   yield, and by which paths.
+// - proved/edges_and_cycles.stet: a depth-first walk's events, and the cycles that they show.
+// - proved/cheapest_routes.stet: a cheapest-first walk's routes, costs and budgets.
+//
+// The first two share the graph in proved/search.stet. All three rest on the claims in each walk's
+// own file.
+part proved/search, proved/paths, proved/edges_and_cycles, proved/cheapest_routes
 
 import ./frame { work_left }
 import ./tree { Id, Tree, lineage_lists_ancestors }
@@ -10,319 +17,5 @@ import ../walks {
   Step, Visit,
 }
 
-// Any finite graph, and all that a user chooses about a walk of it.
-pub data Search { graph: Map<Int, List<Int>>, starts: List<Int>, limit: Size?, pruned: Set<Int> }
-
-pub type Strategy = breadth_first | depth_first | iterative_deepening
-
-pub data Outcome { visits: List<Visit<Int>>, is_over: Bool, path: List<Int>? }
-
-// Whether the nodes lead from a start along the graph's edges, within the limit, and without going
-// through a pruned node.
-spec fn is_path(search: Search, path: [Int]) -> Bool {
-  path.size > 0
-    and search.starts.has(path[0])
-    and (search.limit is none or search.limit is some(limit) and path.size - 1 <= limit)
-    and every step in 1..path.size {
-      not search.pruned.has(path[step - 1]) and has_edge(search, path[step - 1], path[step])
-    }
-}
-
-spec fn has_edge(search: Search, source: Int, target: Int) -> Bool {
-  search.graph.get(source) is some(targets) and targets.has(target)
-}
-
-// Whether the node is a start, or a successor of a yielded one that isn't pruned or at the limit.
-spec fn is_next_to(search: Search, visits: [Visit<Int>], node: Int) -> Bool {
-  search.starts.has(node) or any visit in visits {
-    expands(search, visit.node, visit.depth) and has_edge(search, visit.node, node)
-  }
-}
-
-// Each start, and the target of each edge. A node may be listed more than once.
-spec fn nodes(search: Search) -> [Int] {
-  search.starts + search.graph.values().flat_map(targets => targets)
-}
-
-// Takes some steps of a walk, and then asks for the path to the goal. The rival is any other path
-// there, and only the claims use it.
-pub fn explore(
-  strategy: Strategy,
-  search: Search,
-  steps: Size,
-  goal: Int,
-  rival: [Int],
-) -> Outcome {
-  spec is_rival = is_path(search, rival) and rival.last() == goal
-
-  // No node is yielded twice.
-  claim every later in 0..result.visits.size {
-    every earlier in 0..later { result.visits[earlier].node != result.visits[later].node }
-  }
-
-  // Just the nodes that were yielded have paths, which are real, and as long as their depths.
-  claim (result.path is not none) == any visit in result.visits { visit.node == goal }
-  claim if result.path is some(path) {
-    is_path(search, path) and path.last() == goal and every visit in result.visits {
-      if visit.node == goal { visit.depth == path.size - 1 }
-    }
-  }
-
-  // Unless the walk is depth first, no path is shorter, even if the walk was stopped early.
-  claim if strategy != :depth_first and is_rival and result.path is some(path) {
-    path.size <= rival.size
-  }
-
-  // A walk that's over has missed nothing, unless it's depth first and has a limit.
-  claim if result.is_over and is_rival and (strategy != :depth_first or search.limit is none) {
-    result.path is not none
-  }
-
-  // Even that one has yielded the starts, and gone on from each node that it was free to.
-  claim if result.is_over and is_next_to(search, result.visits, goal) { result.path is not none }
-
-  // The walk comes to an end, given more steps than there are starts and edges.
-  claim never panics
-  claim terminates
-  claim result.is_over or result.visits.size == steps
-  claim if steps > nodes(search).size { result.is_over }
-
-  var walk = Walk.new(strategy, search), visits = List<Visit<Int>>(), is_over = false
-  while visits.size < steps and not is_over {
-    decreases (steps - visits.size, if is_over { 0 } else { 1 })
-    invariant walk.strategy() == strategy and is_about(walk.memory(), search)
-    invariant visits.size <= steps and visits.size == walk.memory().size()
-    invariant every id, visit in visits {
-      walk.memory().node(id) == visit.node and walk.memory().depth(id) == visit.depth
-    }
-
-    invariant if strategy != :depth_first and is_rival {
-      every visit in visits {
-        if visit.node == goal { visit.depth < rival.size }
-      }
-    }
-
-    invariant if is_over and is_rival and (strategy != :depth_first or search.limit is none) {
-      walk.memory().has(goal)
-    }
-
-    invariant if is_over { walk.memory().is_closed() }
-
-    if walk.step(search) is some(visit) {
-      proof if strategy != :depth_first and is_rival and rival.size <= visit.depth {
-        short_paths_are_found(walk.memory(), search, rival, rival.size - 1)
-      }
-
-      visits.push(visit)
-    } else {
-      proof if strategy != :depth_first and is_rival {
-        short_paths_are_found(walk.memory(), search, rival, rival.size - 1)
-      }
-
-      proof if strategy == :depth_first and is_rival and search.limit is none {
-        all_paths_are_found(walk.memory(), search, rival, rival.size - 1)
-      }
-
-      is_over = true
-    }
-  }
-
-  proof if walk.memory().find(goal) is some(id) { lineage_is_a_path(walk.memory(), search, id) }
-  proof tree_is_no_larger(walk.memory(), search)
-  Outcome { visits, is_over, path: walk.path_to(goal) }
-}
-
-pub type Call = next | next_event | prune | path_to(Int) | cycle_of(Edge<Int>)
-
+// What a successor function fails with, in the proofs that a walk survives that.
 pub data Unavailable {}
-
-// Makes any call on a walk that's in any state. The graph needn't be the one that earlier calls
-// had, and asking about a node that isn't in it fails.
-pub fn make_call(edit walk: Walk, call: Call, graph: Map<Int, List<Int>>) {
-  claim never panics
-  claim terminates
-
-  match edit walk {
-    :breadth_first(inner) => match call {
-      :next => _ = inner.next(node => look_up(graph, node))
-      :prune => if inner.can_prune() { inner.prune() }
-      :path_to(node) => _ = inner.path_to(node)
-      :next_event | :cycle_of(_) => {}
-    }
-    :depth_first(inner) => match call {
-      :next => _ = inner.next(node => look_up(graph, node))
-      :next_event => _ = inner.next_event(node => look_up(graph, node))
-      :prune => if inner.can_prune() { inner.prune() }
-      :path_to(node) => _ = inner.path_to(node)
-      :cycle_of(edge) => _ = inner.cycle_of(edge)
-    }
-    :iterative_deepening(inner) => match call {
-      :next => _ = inner.next(node => look_up(graph, node))
-      :prune => if inner.can_prune() { inner.prune() }
-      :path_to(node) => _ = inner.path_to(node)
-      :next_event | :cycle_of(_) => {}
-    }
-  }
-}
-
-fn look_up(graph: Map<Int, List<Int>>, node: Int) -> List<Int> {
-  graph.get(node) else fail Unavailable {}
-}
-
-fn successors(search: Search, node: Int) -> List<Int> {
-  if search.graph.get(node) is some(targets) { targets } else { [] }
-}
-
-pub type Walk =
-  | breadth_first(BreadthFirst<Int>)
-  | depth_first(DepthFirst<Int>)
-  | iterative_deepening(IterativeDeepening<Int>)
-
-fn Walk.new(strategy: Strategy, search: Search) -> Walk {
-  claim result.strategy() == strategy and is_about(result.memory(), search)
-  claim result.memory().size() == 0
-
-  match strategy {
-    :breadth_first => :breadth_first(BreadthFirst.new(search.starts, search.limit))
-    :depth_first => :depth_first(DepthFirst.new(search.starts, search.limit))
-    :iterative_deepening =>
-      :iterative_deepening(IterativeDeepening.new(search.starts, search.limit))
-  }
-}
-
-// Yields the next node, and prunes it if the search says to.
-fn Walk.step(edit self, search: Search) -> Visit<Int>? {
-  proved require is_about(@memory(), search)
-
-  spec before = (old self).memory()
-
-  claim never panics
-  claim @strategy() == (old self).strategy() and is_about(@memory(), search)
-  claim every id in 0..before.size() {
-    id < @memory().size()
-      and @memory().node(id) == before.node(id)
-      and @memory().depth(id) == before.depth(id)
-  }
-
-  claim if result is some(visit) {
-    @memory().size() == before.size() + 1
-      and @memory().find(visit.node) == before.size()
-      and @memory().depth(before.size()) == visit.depth
-      and (@strategy() == :depth_first or @memory().is_complete_to(visit.depth - 1))
-  } else {
-    @memory().size() == before.size()
-      and if @strategy() == :depth_first { @memory().is_closed() } else { @memory().is_complete() }
-  }
-
-  match edit self {
-    :breadth_first(walk) => {
-      visit = try walk.next(node => successors(search, node))
-      if search.pruned.has(visit.node) { walk.prune() }
-      visit
-    }
-    :depth_first(walk) => {
-      visit = try walk.next(node => successors(search, node))
-      if search.pruned.has(visit.node) { walk.prune() }
-      visit
-    }
-    :iterative_deepening(walk) => {
-      visit = try walk.next(node => successors(search, node))
-      if search.pruned.has(visit.node) { walk.prune() }
-      visit
-    }
-  }
-}
-
-fn Walk.path_to(self, node: Int) -> List<Int>? {
-  match self {
-    :breadth_first(walk) => walk.path_to(node)
-    :depth_first(walk) => walk.path_to(node)
-    :iterative_deepening(walk) => walk.path_to(node)
-  }
-}
-
-spec fn Walk.strategy(self) -> Strategy {
-  match self {
-    :breadth_first(_) => :breadth_first
-    :depth_first(_) => :depth_first
-    :iterative_deepening(_) => :iterative_deepening
-  }
-}
-
-spec fn Walk.memory(self) -> Tree<Int> {
-  match self {
-    :breadth_first(walk) => walk.memory()
-    :depth_first(walk) => walk.memory()
-    :iterative_deepening(walk) => walk.memory()
-  }
-}
-
-// Whether all that the tree has been told came from this search.
-spec fn is_about(tree: Tree<Int>, search: Search) -> Bool {
-  tree.is_sound()
-    and tree.limit == search.limit
-    and tree.agrees_with(node => successors(search, node))
-    and (every node: Int { tree.leads(none, node) == search.starts.has(node) })
-    and every id in 0..tree.size() { tree.is_pruned(id) == search.pruned.has(tree.node(id)) }
-}
-
-proof fn leads_along_edges(tree: Tree<Int>, search: Search, id: Id, node: Int) {
-  require is_about(tree, search), id < tree.size(), tree.has_asked(id), tree.may_expand(id)
-
-  claim tree.leads(id, node) == has_edge(search, tree.node(id), node)
-}
-
-proof fn lineage_is_a_path(tree: Tree<Int>, search: Search, id: Id) {
-  require is_about(tree, search), id < tree.size()
-  decreases id
-
-  claim is_path(search, tree.lineage(id))
-
-  if tree.parent(id) is some(parent) { lineage_is_a_path(tree, search, parent) }
-}
-
-proof fn tree_is_no_larger(tree: Tree<Int>, search: Search) {
-  require is_about(tree, search)
-
-  claim tree.size() <= nodes(search).size
-
-  prove every id in 0..tree.size() { nodes(search).has(tree.node(id)) } by {
-    node_is_listed(tree, search, id)
-  }
-
-  pigeonhole(tree.nodes(), node => node, nodes(search))
-}
-
-proof fn node_is_listed(tree: Tree<Int>, search: Search, id: Id) {
-  require is_about(tree, search), id < tree.size()
-
-  claim nodes(search).has(tree.node(id))
-
-  if tree.parent(id) is some(parent) { leads_along_edges(tree, search, parent, tree.node(id)) }
-}
-
-proof fn short_paths_are_found(tree: Tree<Int>, search: Search, path: [Int], step: Int) {
-  require is_about(tree, search), is_path(search, path), 0 <= step < path.size
-  require tree.is_complete_to(step)
-  decreases step
-
-  claim tree.has_within(path[step], step)
-
-  if step > 0 {
-    short_paths_are_found(tree, search, path, step - 1)
-    if tree.find(path[step - 1]) is some(id) { leads_along_edges(tree, search, id, path[step]) }
-  }
-}
-
-proof fn all_paths_are_found(tree: Tree<Int>, search: Search, path: [Int], step: Int) {
-  require is_about(tree, search), is_path(search, path), 0 <= step < path.size
-  require tree.is_closed(), search.limit is none
-  decreases step
-
-  claim tree.has(path[step])
-
-  if step > 0 {
-    all_paths_are_found(tree, search, path, step - 1)
-    if tree.find(path[step - 1]) is some(id) { leads_along_edges(tree, search, id, path[step]) }
-  }
-}

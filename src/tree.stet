@@ -1,5 +1,8 @@
 // What a walk remembers, unless it's cheapest first: the nodes that it has yielded, and how it got
 // to each.
+//
+// The definitions that its claims are written in terms of are in its parts, and are never compiled.
+part tree/shared_specs, tree/nearest_first_specs, tree/depth_first_specs
 
 // A node that a walk has yielded. Its depth is the number of edges on the walk's path to it.
 pub data Visit<N> { node: N, depth: Size }
@@ -145,167 +148,4 @@ pub fn Tree.path_below(self, top: Size, last: Id) -> List<N> {
 
   path.reverse()
   path
-}
-
-// The claims are written in terms of these definitions, which are never compiled.
-//
-// No code that ships should have a `proved require`, even a private helper, since each program that
-// imported the package would have to prove it again for its own types. A `must` line about panics
-// would do the same, so proved.stet claims `never panics` instead.
-
-// A node's ancestors, from its start down, and then the node itself.
-pub spec fn Tree.lineage(self, id: Int) -> [N] {
-  decreases id
-  claim if 0 <= id < @size() {
-    result.size == @depth(id) + 1 and result[@depth(id)] == @node(id)
-  }
-
-  if not 0 <= id < @size() { return [] }
-  if @parent(id) is some(parent) { @lineage(parent) + [@node(id)] } else { [@node(id)] }
-}
-
-// The nodes, in the order that they were yielded.
-pub spec fn Tree.nodes(self) -> [N] { @origins.keys() }
-
-// Whether all that the earlier tree recorded is still here, unchanged.
-pub spec fn Tree.keeps(self, earlier: Tree<N>) -> Bool {
-  @limit == earlier.limit
-    and @starts == earlier.starts
-    and earlier.origins.entry_list().is_prefix_of(@origins.entry_list())
-}
-
-// Whether this is the earlier tree with one more node, which is new.
-pub spec fn Tree.has_added(self, earlier: Tree<N>, visit: Visit<N>) -> Bool {
-  id = earlier.size()
-  not earlier.has(visit.node)
-    and @keeps(earlier)
-    and @size() == id + 1
-    and @node(id) == visit.node
-    and @depth(id) == visit.depth
-    and not @origins.value_at(id).is_pruned
-}
-
-// Whether a step of a walk recorded the node that it yielded, and nothing else.
-pub spec fn Tree.has_recorded(self, earlier: Tree<N>, yielded: Visit<N>?) -> Bool {
-  if yielded is some(visit) {
-    @has_added(earlier, visit)
-  } else {
-    @keeps(earlier) and @size() == earlier.size()
-  }
-}
-
-// What the successor function has said so far, which is all that a proof knows of the graph. Its
-// answers are steady if it has never changed its mind about a node.
-spec data Answers<N: Key + Copy + Owned> { first: SpecMap<N, List<N>>, are_steady: Bool }
-
-spec fn Answers.with_answer(self, node: N, nodes: List<N>) -> Answers<N> {
-  if @first.get(node) is some(earlier) {
-    Answers { first: @first, are_steady: @are_steady and earlier == nodes }
-  } else {
-    Answers { first: @first.with_entry(node, nodes), are_steady: @are_steady }
-  }
-}
-
-pub spec fn Tree.is_pruned(self, id: Id) -> Bool {
-  id < @size() and @origins.value_at(id).is_pruned
-}
-
-pub spec fn Tree.is_steady(self) -> Bool { @answers.are_steady }
-
-pub spec fn Tree.has_same_answers(self, other: Tree<N>) -> Bool {
-  identical(@answers, other.answers)
-}
-
-// Whether the answers are those that this function gives.
-pub spec fn Tree.agrees_with<N: Key + Copy + Owned, E>(
-  self,
-  successors: fn(N) -> List<N> fails E,
-) -> Bool {
-  @is_steady() and every node, answer in @answers.first {
-    if successors(node) returns nodes { nodes == answer }
-  }
-}
-
-// Whether the walk has this node's successors, or shouldn't ask for them.
-pub spec fn Tree.has_asked(self, id: Id) -> Bool {
-  id < @size() and (@answers.first.has(@node(id)) or not @may_expand(id))
-}
-
-// Whether the walk has been told to go on from this parent to this node. With no parent, that's
-// whether the node is a start.
-pub spec fn Tree.leads(self, parent: Id?, node: N) -> Bool {
-  id = parent else return @starts.has(node)
-  id < @size()
-    and @may_expand(id)
-    and @answers.first.get(@node(id)) is some(nodes)
-    and nodes.has(node)
-}
-
-// Whether each node is a start, or was given as a successor of its parent, which isn't pruned or at
-// the limit. That's only known while the answers are steady.
-pub spec fn Tree.is_sound(self) -> Bool {
-  not @is_steady() or every id in 0..@size() { @leads(@parent(id), @node(id)) }
-}
-
-// The depth of a parent's children.
-pub spec fn Tree.depth_below(self, parent: Id?) -> Int {
-  if parent is some(id) and id < @size() { @depth(id) + 1 } else { 0 }
-}
-
-pub spec fn Tree.has_within(self, node: N, depth: Int) -> Bool {
-  @find(node) is some(id) and @depth(id) <= depth
-}
-
-// Whether each of a parent's targets is pending, or has been yielded no more than a level below it.
-pub spec fn Tree.covers(self, parent: Id?, pending: [N]) -> Bool {
-  if parent is some(id) and not @has_asked(id) { return false }
-  every node: N {
-    if @leads(parent, node) { pending.has(node) or @has_within(node, @depth_below(parent)) }
-  }
-}
-
-// Whether the walk has followed every edge that could lead to a node at this depth or less.
-pub spec fn Tree.is_complete_to(self, depth: Int) -> Bool {
-  (depth < 0 or @covers(none, [])) and every id in 0..@size() {
-    if @depth(id) < depth { @covers(id, []) }
-  }
-}
-
-pub spec fn Tree.is_complete(self) -> Bool {
-  @covers(none, []) and every id in 0..@size() { @covers(id, []) }
-}
-
-// Whether each node that a parent leads to is pending, or has been yielded at any depth.
-pub spec fn Tree.reaches(self, parent: Id?, pending: [N]) -> Bool {
-  if parent is some(id) and not @has_asked(id) { return false }
-  every node: N {
-    if @leads(parent, node) { pending.has(node) or @has(node) }
-  }
-}
-
-// Whether no edge that the walk should follow leads out of the tree.
-pub spec fn Tree.is_closed(self) -> Bool {
-  @reaches(none, []) and every id in 0..@size() { @reaches(id, []) }
-}
-
-// Whether the first node is on the path to the second. That includes the second itself.
-pub spec fn Tree.is_ancestor(self, ancestor: Int, id: Int) -> Bool {
-  decreases id
-  claim if result { ancestor <= id }
-
-  id == ancestor
-    or (0 <= id < @size() and @parent(id) is some(parent) and @is_ancestor(ancestor, parent))
-}
-
-// A lineage has each ancestor just once, at that one's depth, and no other node.
-pub proof fn lineage_lists_ancestors<N: Key + Copy + Owned>(tree: Tree<N>, other: Id, id: Id) {
-  require other < tree.size(), id < tree.size()
-  decreases id
-
-  claim if tree.is_ancestor(other, id) { tree.depth(other) <= tree.depth(id) }
-  claim every depth, node in tree.lineage(id) {
-    (node == tree.node(other)) == (tree.is_ancestor(other, id) and depth == tree.depth(other))
-  }
-
-  if tree.parent(id) is some(parent) { lineage_lists_ancestors(tree, other, parent) }
 }

@@ -58,11 +58,6 @@ spec fn comes_before(order: [Int], first: Int, second: Int) -> Bool {
   order.find(first) is some(early) and order.find(second) is some(late) and early < late
 }
 
-spec fn expands(search: Search, node: Int, depth: Int) -> Bool {
-  not search.pruned.has(node)
-    and (search.limit is none or search.limit is some(limit) and depth < limit)
-}
-
 spec fn is_reported(edges: [Edge<Int>], source: Int, target: Int) -> Bool {
   any edge in edges { edge.source == source and edge.target == target }
 }
