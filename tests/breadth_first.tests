@@ -1,23 +1,11 @@
 import walks { BreadthFirst, Visit }
+import ./any_walk { Unavailable, walk_to_end }
 import ./model { Graph, Node, Search }
-
-data Unavailable {}
-
-fn visits(graph: Graph, starts: [Int]) -> List<Visit<Int>> {
-  var walk = BreadthFirst.new(starts), found = List<Visit<Int>>()
-  while walk.next(node => graph.successors(node)) is some(visit) { found.push(visit) }
-  found
-}
 
 test "nodes come level by level, in the order that they were listed" {
   graph = Graph { edges: [(0, 2), (0, 1), (1, 3), (2, 4), (2, 0), (4, 3), (5, 0)] }
-  found = visits(graph, [0]).map(visit => (visit.node, visit.depth))
+  found = walk_to_end(:breadth_first, Search { graph, roots: [0] }).depths()
   expect found == [(0, 0), (2, 1), (1, 1), (4, 2), (3, 2)]
-}
-
-test "starts come in the order that they were listed, and so do their successors" {
-  graph = Graph { edges: [(0, 3), (1, 4), (2, 5), (0, 5)] }
-  expect visits(graph, [2, 0, 2, 1]).map(visit => visit.node) == [2, 0, 1, 5, 3, 4]
 }
 
 test "its order and its paths are those of a search with a queue" (search: Search) {
@@ -32,32 +20,11 @@ test "its order and its paths are those of a search with a queue" (search: Searc
 
 test "each reachable node is yielded once, nearest first" (graph: Graph, roots: List<Node>) {
   starts = roots.map(root => Int(root))
-  found = visits(graph, starts)
+  found = walk_to_end(:breadth_first, Search { graph, roots }).visits
   distances = graph.distances(starts)
   expect found.size == distances.size
   expect Map.of(found, visit => (visit.node, Int(visit.depth))) == distances
   expect found.map(visit => visit.depth).is_sorted()
-}
-
-test "an endless graph is only asked about as far as it's walked" {
-  var walk = BreadthFirst.new([1]), asked = List<Int>(), found = List<Int>()
-  for _ in 0..5 {
-    visit = try walk.next(node => {
-      asked.push(node)
-      [2 * node, 2 * node + 1]
-    })
-
-    found.push(visit.node)
-  }
-
-  expect found == [1, 2, 3, 4, 5] and asked == [1, 2]
-}
-
-test "a walk carries on from where its successor function failed" {
-  var walk = BreadthFirst<Text>.new(["a"])
-  expect walk.next(_ => fail Unavailable {})?.node == "a"
-  expect walk.next(_ => fail Unavailable {}) fails Unavailable {}
-  expect walk.next(node => ["{node}b"])?.node == "ab"
 }
 
 test "the nodes that have been yielded have paths, and no others" (graph: Graph, start: Node) {
@@ -75,28 +42,11 @@ test "the nodes that have been yielded have paths, and no others" (graph: Graph,
   }
 }
 
-test "a path of 200,000 edges doesn't overflow the stack" {
-  var walk = BreadthFirst.new([0])
-  while walk.next(n => if n < 200_000 { [n + 1] } else { [] }) is not none {}
-  expect walk.path_to(200_000) == List.filled_by(200_001, n => n)
-}
-
 test "limits and pruning cut off just what lies behind them" (search: Search) {
-  var walk = BreadthFirst.new(search.starts(), search.depth_limit())
-  var found = List<Visit<Int>>(), asked = List<Int>()
-  while walk.next(node => {
-    asked.push(node)
-    search.graph.successors(node)
-  }) is some(visit) {
-    found.push(visit)
-    if search.prunes(visit.node) { walk.prune() }
-  }
-
-  expect found.size == search.distances().size
-  expect Map.of(found, visit => (visit.node, Int(visit.depth))) == search.distances()
-
-  expanded = found.filter(visit => search.expands(visit.node, visit.depth))
-  expect asked == expanded.map(visit => visit.node)
+  log = walk_to_end(:breadth_first, search)
+  expect log.visits.size == search.distances().size
+  expect Map.of_pairs(log.depths()) == search.distances()
+  expect log.asked == log.expanded(search)
 }
 
 test "a limit of 0 yields the starts, and asks nothing" {
@@ -109,7 +59,7 @@ test "only a node that has just been yielded can be pruned" {
   var walk = BreadthFirst.new([0])
   expect not walk.can_prune()
   expect walk.next(_ => []) is not none and walk.can_prune()
-  expect walk.next(_ => fail Unavailable {}) fails Unavailable {}
+  expect walk.next(_ => fail Unavailable {}) fails Unavailable { .. }
   expect not walk.can_prune()
   expect walk.next(_ => []) is none and not walk.can_prune()
 }

@@ -1,8 +1,7 @@
 import sim
 import tasks
 import walks { CheapestFirst, Cost, Route, Step }
-
-data Unavailable {}
+import ./any_walk { Unavailable }
 
 data Road { source: Text, target: Text, cost: Cost, move: Text }
 
@@ -85,7 +84,7 @@ test "a walk carries on from where its successor function failed" {
   var trip = Trip { roads: town() }
   expect trip.next() == "A 0" and trip.next() == "C 1"
   trip.is_down = true
-  expect trip.next() fails Unavailable {}
+  expect trip.next() fails Unavailable { .. }
   expect not trip.walk.can_prune()
   trip.is_down = false
   expect trip.rest() == ["B 3", "D 4"] and trip.asked == ["A", "C", "C", "B", "D"]
@@ -183,7 +182,7 @@ test "a failure can still be retried after a change of budget" {
   var trip = Trip { roads: town() }
   expect trip.next() == "A 0" and trip.next() == "C 1"
   trip.is_down = true
-  expect trip.next() fails Unavailable {}
+  expect trip.next() fails Unavailable { .. }
   expect trip.walk.set_budget(3) and not trip.walk.can_prune()
   trip.is_down = false
   expect trip.rest() == ["B 3"] and trip.asked == ["A", "C", "C", "B"]
@@ -194,7 +193,7 @@ test "a node that a higher budget lets in isn't estimated by an advance that fai
   expect trip.next() == "A 0" and trip.next() == "C 1"
   expect trip.walk.set_budget(4)
   trip.is_down = true
-  expect trip.next() fails Unavailable {}
+  expect trip.next() fails Unavailable { .. }
   expect trip.estimated == ["A", "C"]
   trip.is_down = false
   expect trip.rest() == ["B 3", "D 4"] and trip.estimated == ["A", "C", "B", "D"]

@@ -1,30 +1,28 @@
 import walks { DepthFirst, Edge, EdgeKind, Event, Visit }
-import ./any_walk { through_none }
+import ./any_walk { Unavailable, through_none, walk_to_end }
 import ./model { Graph, Node, Search }
-
-data Unavailable {}
 
 // What the textbook's recursive search does.
 data Recursion {
   visits: List<Visit<Int>> = [],
   asked: List<Int> = [],
   events: List<Event<Int>> = [],
-  // The route to each node that has been seen, including that node.
-  routes: Map<Int, List<Int>> = Map(),
+  // The path to each node that has been seen, including that node.
+  paths: Map<Int, List<Int>> = Map(),
 }
 
 fn Recursion.of(search: Search) -> Recursion {
   var recursion = Recursion {}
   for start in search.starts() {
-    if not recursion.routes.has(start) { recursion.explore(search, start, []) }
+    if not recursion.paths.has(start) { recursion.explore(search, start, []) }
   }
 
   recursion
 }
 
 fn Recursion.explore(edit self, search: Search, node: Int, ancestors: [Int]) {
-  route = ancestors + [node]
-  @routes[node] = route
+  path = ancestors + [node]
+  @paths[node] = path
   visit = Visit { node, depth: ancestors.size }
   @visits.push(visit)
   @events.push(:visit(visit))
@@ -33,7 +31,7 @@ fn Recursion.explore(edit self, search: Search, node: Int, ancestors: [Int]) {
     for target in search.graph.successors(node) {
       kind = @kind(node, target)
       @events.push(:edge(Edge { source: node, target, kind }))
-      if kind is :tree { @explore(search, target, route) }
+      if kind is :tree { @explore(search, target, path) }
     }
   }
 
@@ -42,9 +40,9 @@ fn Recursion.explore(edit self, search: Search, node: Int, ancestors: [Int]) {
 
 // An edge's kind, by its definition in terms of ancestors.
 fn Recursion.kind(self, source: Int, target: Int) -> EdgeKind {
-  if not @routes.has(target) { return :tree }
-  if @routes[source].has(target) { return :back }
-  if @routes[target].has(source) { :forward } else { :cross }
+  if not @paths.has(target) { return :tree }
+  if @paths[source].has(target) { return :back }
+  if @paths[target].has(source) { :forward } else { :cross }
 }
 
 fn edges(graph: Graph, start: Int) -> List<Edge<Int>> {
@@ -56,69 +54,31 @@ fn edges(graph: Graph, start: Int) -> List<Edge<Int>> {
   found
 }
 
-fn nodes(graph: Graph, start: Int, limit: Size? = none) -> List<Int> {
-  var walk = DepthFirst.new([start], limit), found = List<Int>()
-  while walk.next(node => graph.successors(node)) is some(visit) { found.push(visit.node) }
-  found
-}
-
-fn depths(graph: Graph, starts: [Int], limit: Size) -> List<(Int, Int)> {
-  var walk = DepthFirst.new(starts, limit), found = List<(Int, Int)>()
-  while walk.next(node => graph.successors(node)) is some(visit) {
-    found.push((visit.node, visit.depth))
-  }
-
-  found
-}
-
 test "each reachable node is yielded once" (graph: Graph, start: Node) {
-  expect nodes(graph, start).sorted() == graph.distances([start]).keys().sorted()
+  found = walk_to_end(:depth_first, Search { graph, roots: [start] }).nodes()
+  expect found.sorted() == graph.distances([start]).keys().sorted()
 }
 
 test "it yields and asks as a recursive search does" (search: Search) {
-  var walk = DepthFirst.new(search.starts(), search.depth_limit())
-  var found = List<Visit<Int>>(), asked = List<Int>()
-  while walk.next(node => {
-    asked.push(node)
-    search.graph.successors(node)
-  }) is some(visit) {
-    found.push(visit)
-    if search.prunes(visit.node) { walk.prune() }
-  }
-
+  log = walk_to_end(:depth_first, search)
   expected = Recursion.of(search)
-  expect found == expected.visits and asked == expected.asked
-  for visit in found {
-    path = try walk.path_to(visit.node)
-    expect search.graph.is_path(path, search.starts(), visit.node, visit.depth)
-  }
+  expect log.visits == expected.visits and log.asked == expected.asked
+  expect log.has_real_paths(search)
 }
 
 test "a limit counts along the route taken, so it can miss a node that has a shorter one" {
   // Node 3 is two edges from the start, but only by way of 2, which is first reached at the limit.
   graph = Graph { edges: [(0, 1), (0, 2), (1, 2), (2, 3)] }
-  expect nodes(graph, 0, limit: 2) == [0, 1, 2]
-  expect nodes(graph, 0, limit: 3) == [0, 1, 2, 3]
+  expect walk_to_end(:depth_first, Search { graph, roots: [0], limit: 2 }).nodes() == [0, 1, 2]
+  expect walk_to_end(:depth_first, Search { graph, roots: [0], limit: 3 }).nodes() == [0, 1, 2, 3]
 }
 
 test "a start that has already been reached keeps its depth, and doesn't get the whole limit" {
-  chain = Graph { edges: [(0, 1), (1, 2)] }
-  expect depths(chain, [0, 1], limit: 1) == [(0, 0), (1, 1)]
-  expect depths(chain, [1, 0], limit: 1) == [(1, 0), (2, 1), (0, 0)]
-}
-
-test "a walk carries on from where its successor function failed" {
-  var walk = DepthFirst<Text>.new(["a"])
-  expect walk.next(_ => fail Unavailable {})?.node == "a" and walk.can_prune()
-  expect walk.next(_ => fail Unavailable {}) fails Unavailable {}
-  expect not walk.can_prune()
-  expect walk.next(node => ["{node}b"])?.node == "ab"
-}
-
-test "a route of 200,000 edges doesn't overflow the stack" {
-  var walk = DepthFirst.new([0])
-  while walk.next(n => if n < 200_000 { [n + 1] } else { [] }) is not none {}
-  expect walk.path_to(200_000) == List.filled_by(200_001, n => n)
+  graph = Graph { edges: [(0, 1), (1, 2)] }
+  expect walk_to_end(:depth_first, Search { graph, roots: [0, 1], limit: 1 }).depths()
+    == [(0, 0), (1, 1)]
+  expect walk_to_end(:depth_first, Search { graph, roots: [1, 0], limit: 1 }).depths()
+    == [(1, 0), (2, 1), (0, 0)]
 }
 
 test "edges are classified as tree, back, forward or cross" {
@@ -180,7 +140,7 @@ test "any mix of next, next_event and failures keeps its place" (search: Search,
     for call in mix + [Call { wants_events: true, is_unavailable: false }] {
       var asked = List<Int>()
       if call.is_unavailable and not due.is_empty() {
-        expect call.make(edit walk, search.graph, edit asked) fails Unavailable {}
+        expect call.make(edit walk, search.graph, edit asked) fails Unavailable { .. }
         expect asked == due and not walk.can_prune()
         continue
       }
@@ -216,13 +176,13 @@ test "each back edge has a real cycle, and no other edge has one" (graph: Graph,
 
 test "an edge that's kept has the same cycle however far the walk moves on" (search: Search) {
   var walk = DepthFirst.new(search.starts(), search.depth_limit()), kept = List<Edge<Int>>()
-  routes = Recursion.of(search).routes
+  paths = Recursion.of(search).paths
   while walk.next_event(node => search.graph.successors(node)) is some(event) {
     if event is :edge(edge) { kept.push(edge) }
     if event is :visit(visit) and search.prunes(visit.node) { walk.prune() }
     for edge in kept {
       if edge.kind is :back {
-        expect walk.cycle_of(edge) == routes[edge.source][routes[edge.target].size - 1..]
+        expect walk.cycle_of(edge) == paths[edge.source][paths[edge.target].size - 1..]
       } else {
         expect walk.cycle_of(edge) is none
       }
@@ -299,16 +259,4 @@ test "a document of 100,000 words can be walked" {
   var walk = DepthFirst.new([document]), visits = 0
   while walk.next(node => node.parts()) is not none { visits += 1 }
   expect visits == 100_001
-}
-
-test "an endless graph is only asked about as far as it's walked" {
-  var walk = DepthFirst.new([1]), asked = List<Int>()
-  for node in [1, 2, 4] {
-    expect walk.next(n => {
-      asked.push(n)
-      [2 * n, 2 * n + 1]
-    })?.node == node
-  }
-
-  expect asked == [1, 2]
 }

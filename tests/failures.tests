@@ -1,9 +1,7 @@
 // A walk whose successor function fails does, once it's retried, just what it would have done.
 import walks { Visit }
-import ./any_walk { Strategy, Walk }
+import ./any_walk { Strategy, Unavailable, Walk }
 import ./model { Graph, Search }
-
-data Unavailable { node: Int }
 
 // All that a user can see of a walk, other than its failures, in the order that it happened.
 type Entry = answered(Int) | yielded(Visit<Int>, List<Int>)
@@ -21,7 +19,8 @@ fn history(strategy: Strategy, search: Search, outages: [Bool]) -> List<Entry> {
       search.graph.successors(node)
     }) catch failure {
       expect not walk.can_prune()
-      unanswered = failure.node
+      expect failure.node is not none
+      unanswered = copy failure.node
       continue
     }
 
@@ -41,7 +40,7 @@ test "failures change nothing that a walk yields or asks" (search: Search, outag
 // Two starts, routes that meet, a cycle, and a node five edges deep.
 fn deep_search() -> Search {
   graph = Graph { edges: [(0, 1), (0, 2), (1, 3), (2, 3), (3, 4), (3, 0), (4, 5), (5, 6), (7, 2)] }
-  Search { graph, roots: [0, 7], limit: none, pruned: [] }
+  Search { graph, roots: [0, 7] }
 }
 
 test "a walk carries on whichever question fails, however deep it is or late its round" {

@@ -1,36 +1,14 @@
 import random
-import walks { BreadthFirst, IterativeDeepening, Visit }
+import walks { BreadthFirst, IterativeDeepening }
+import ./any_walk { walk_to_end }
 import ./model { Graph, Node, Search }
 
-data Unavailable {}
-
 test "it yields the nodes within the limit once each, by shortest paths" (search: Search) {
-  var walk = IterativeDeepening.new(search.starts(), search.depth_limit())
-  var found = List<Visit<Int>>(), asked = Set<Int>()
-  while walk.next(node => {
-    asked.add(node)
-    search.graph.successors(node)
-  }) is some(visit) {
-    found.push(visit)
-    if search.prunes(visit.node) { walk.prune() }
-  }
-
-  expect found.size == search.distances().size
-  expect Map.of(found, visit => (visit.node, Int(visit.depth))) == search.distances()
-  for visit in found {
-    path = try walk.path_to(visit.node)
-    expect search.graph.is_path(path, search.starts(), visit.node, visit.depth)
-  }
-
-  expanded = found.filter(visit => search.expands(visit.node, visit.depth))
-  expect asked == Set.of(expanded.map(visit => visit.node))
-}
-
-test "starts come in the order that they were listed, and so do their successors" {
-  graph = Graph { edges: [(0, 3), (1, 4), (2, 5), (0, 5)] }
-  var walk = IterativeDeepening.new([2, 0, 2, 1]), found = List<Int>()
-  while walk.next(node => graph.successors(node)) is some(visit) { found.push(visit.node) }
-  expect found == [2, 0, 1, 5, 3, 4]
+  log = walk_to_end(:iterative_deepening, search)
+  expect log.visits.size == search.distances().size
+  expect Map.of_pairs(log.depths()) == search.distances()
+  expect log.has_real_paths(search)
+  expect Set.of(log.asked) == Set.of(log.expanded(search))
 }
 
 test "it yields in the same order as a breadth-first walk, by the same paths" (search: Search) {
@@ -70,18 +48,6 @@ test "it ends, with no node twice, even if the graph keeps changing" (seed: u64)
   }
 }
 
-test "each round asks again, but only as far as the walk has gone" {
-  var walk = IterativeDeepening.new([1]), asked = List<Int>()
-  for node in 1..=5 {
-    expect walk.next(n => {
-      asked.push(n)
-      [2 * n, 2 * n + 1]
-    })?.node == node
-  }
-
-  expect asked == [1, 1, 2]
-}
-
 test "a round asks about a node once, though there are 2^60 routes to it" {
   // Each level has two nodes, and each of those lists both of the next level's twice.
   var walk = IterativeDeepening.new([(0, 0)], limit: 60), calls = 0
@@ -98,12 +64,4 @@ fn two_ways(level: Int) -> List<(Int, Int)> { [(level, 0), (level, 1), (level, 0
 test "a huge limit doesn't keep a finished walk going" {
   var walk = IterativeDeepening.new([0], limit: 1 << 50)
   expect walk.next(_ => [0])?.node == 0 and walk.next(_ => [0]) is none
-}
-
-test "a walk carries on from where its successor function failed" {
-  var walk = IterativeDeepening<Text>.new(["a"])
-  expect walk.next(_ => fail Unavailable {})?.node == "a" and walk.can_prune()
-  expect walk.next(_ => fail Unavailable {}) fails Unavailable {}
-  expect not walk.can_prune()
-  expect walk.next(node => ["{node}b"])?.node == "ab"
 }

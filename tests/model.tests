@@ -45,7 +45,7 @@ pub fn Graph.is_on_cycle(self, node: Int) -> Bool { @distances(@successors(node)
 pub type Limit = Int where 0 <= it < 5
 
 // A graph, and all that a user chooses about a walk of it.
-pub data Search { graph: Graph, roots: List<Node>, limit: Limit?, pruned: List<Node> }
+pub data Search { graph: Graph, roots: List<Node>, limit: Limit? = none, pruned: List<Node> = [] }
 
 pub fn Search.starts(self) -> List<Int> { @roots.map(root => Int(root)) }
 

@@ -2,9 +2,7 @@
 import sim
 import tasks
 import walks { DepthFirst }
-import ./any_walk { Strategy, Walk }
-
-data Unavailable {}
+import ./any_walk { Strategy, Unavailable, Walk }
 
 // Prunes a copy of the walk.
 fn prune_panics(walk: Walk<Int>) -> Bool {
@@ -29,7 +27,7 @@ test "prune panics before the first node, and after the last" {
 test "prune panics after a call that failed, until a node is yielded" {
   var walk = Walk.new(each(Strategy.all), [0])
   expect walk.next(_ => [1])?.node == 0
-  expect walk.next(_ => fail Unavailable {}) fails Unavailable {}
+  expect walk.next(_ => fail Unavailable {}) fails Unavailable { .. }
   expect prune_panics(walk)
   expect walk.next(_ => [1])?.node == 1 and not prune_panics(walk)
 }
