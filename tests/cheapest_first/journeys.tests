@@ -1,9 +1,9 @@
 // Cheapest-first walks of generated graphs, against the plain answers in costed_model.tests.
 import random
 import walks { Arrival, CheapestFirst, Step }
-import ./any_walk { Unavailable }
+import ../any_walk { Unavailable }
 import ./costed_model { Budget, Journey, Road, Story, Trail, affords }
-import ./model { Search }
+import ../model { Search }
 
 type Walk = CheapestFirst<Int, Int>
 

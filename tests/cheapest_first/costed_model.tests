@@ -1,6 +1,6 @@
 // Small graphs whose edges have costs, and slow, plain answers about them that are written from the
 // cheapest-first walk's rules. Nothing here calls the package.
-import ./model { Node }
+import ../model { Node }
 
 // With so few prices, generated graphs are full of ties and free edges.
 pub type Price = Int where 0 <= it < 4
