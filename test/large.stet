@@ -1,7 +1,7 @@
 // Walks a million nodes cheapest first, in each of the shapes that strain a different part of the
 // walk, and under each way of changing its budget. Work that grew with the square of the size would
 // take hours.
-import walks { CheapestFirst, Cost, Step }
+import walks { Arrival, CheapestFirst, Cost, Step }
 
 const size = 1_000_000
 const side = 1_000
@@ -60,58 +60,81 @@ fn Shape.estimate(self, node: Int) -> Cost {
   if self is :decoys | :twins and node > 0 and node % 2 == 0 { dearest } else { 0 }
 }
 
+// A walk of one shape under one plan, and what it has yielded so far.
+type Run {
+  shape: Shape,
+  plan: Plan,
+  walk: CheapestFirst<Int, Int> = CheapestFirst.new([0]),
+  budget: Size? = none,
+  count: Int = 0,
+  greatest_cost: i128 = 0,
+  last_depth: Int = 0,
+  // The cost plus estimate of the last node that came in its turn.
+  priority: i128 = 0,
+}
+
+fn Run.insist(self, is_right: Bool, otherwise: Str) {
+  if not is_right { fail Wrong { shape: @shape, plan: @plan, what: otherwise } }
+}
+
+// Whether the budget may be leaving nodes out, which a later one will let in.
+fn Run.is_held_back(self) -> Bool { @plan is :seesaw and @budget is not none }
+
+fn Run.judge_arrival(edit self, arrival: Arrival<Int>) {
+  @insist(@budget is not some(most) or arrival.cost <= most, "a node was over the budget")
+
+  // A node can come ahead of its turn just if a low budget left out those before it.
+  priority = arrival.cost + @shape.estimate(arrival.node)
+  @insist(priority >= @priority, "a cheaper node came after a dearer one")
+  if not @is_held_back() { @priority = priority }
+
+  @count += 1
+  @greatest_cost = max(@greatest_cost, arrival.cost)
+  @last_depth = arrival.depth
+}
+
+fn Run.change_budget(edit self) {
+  match @plan {
+    :unchanged => return
+    :generous => @budget = Size(@greatest_cost + dearest)
+    :seesaw => @budget = if @budget is none { Size(@greatest_cost) } else { none }
+  }
+
+  is_accepted = @walk.set_budget(@budget)
+  @insist(is_accepted, "a budget was refused")
+}
+
+fn Run.walk_to_end(edit self) {
+  shape = @shape
+  loop {
+    yielded = @walk.next(node => shape.successors(node), node => shape.estimate(node))
+    if yielded is some(arrival) { @judge_arrival(arrival) } else if not @is_held_back() { return }
+    @change_budget()
+  }
+}
+
+fn Run.judge_end(self) {
+  route = @walk.route_to(size) else return @insist(false, "the last node has no route")
+  @insist(@count == size + 1, "it yielded {@count} nodes")
+  @insist(route.moves == route.nodes[1..], "the moves are wrong")
+  if @shape is :chain {
+    @insist(@last_depth == size and route.moves.size == size, "the depth is wrong")
+    @insist(
+      @greatest_cost == 4_294_967_295_000_000 and route.cost == @greatest_cost,
+      "the cost is wrong",
+    )
+  }
+}
+
 fn check(shape: Shape, plan: Plan) {
   began = Clock.monotonic()
-  var walk = CheapestFirst<Int, Int>.new([0]), count = 0, cost: i128 = 0, depth = 0
-  var budget: Size? = none, priority: i128 = 0
-  loop {
-    yielded = walk.next(node => shape.successors(node), node => shape.estimate(node))
-    if yielded is some(arrival) {
-      if budget is some(most) and arrival.cost > most {
-        fail Wrong { shape, plan, what: "a node was over the budget" }
-      }
-
-      // A node can come ahead of its turn just if a low budget left out those before it.
-      if arrival.cost + shape.estimate(arrival.node) < priority {
-        fail Wrong { shape, plan, what: "a cheaper node came after a dearer one" }
-      }
-
-      if plan is not :seesaw or budget is none {
-        priority = arrival.cost + shape.estimate(arrival.node)
-      }
-
-      count += 1
-      cost = max(cost, arrival.cost)
-      depth = arrival.depth
-    } else if plan is not :seesaw or budget is none {
-      break
-    }
-
-    match plan {
-      :unchanged => continue
-      :generous => budget = Size(cost + dearest)
-      :seesaw => budget = if budget is none { Size(cost) } else { none }
-    }
-
-    if not walk.set_budget(budget) { fail Wrong { shape, plan, what: "a budget was refused" } }
-  }
-
-  route = walk.route_to(size) else fail Wrong { shape, plan, what: "the last node has no route" }
-  if count != size + 1 { fail Wrong { shape, plan, what: "it yielded {count} nodes" } }
-  if route.moves != route.nodes[1..] { fail Wrong { shape, plan, what: "the moves are wrong" } }
-  if shape is :chain {
-    if depth != size or route.moves.size != size {
-      fail Wrong { shape, plan, what: "the depth is wrong" }
-    }
-
-    if cost != 4_294_967_295_000_000 or route.cost != cost {
-      fail Wrong { shape, plan, what: "the cost is wrong" }
-    }
-  }
+  var run = Run { shape, plan }
+  run.walk_to_end()
+  run.judge_end()
 
   taken = Clock.monotonic() - began
   Console.print("{shape}, {plan}: {taken}")
-  if taken > time_allowed { fail Wrong { shape, plan, what: "it took {taken}" } }
+  run.insist(taken <= time_allowed, "it took {taken}")
 }
 
 fn main() {

@@ -31,64 +31,95 @@ fn checked_trail(walk: Walk, arrival: Arrival<Int>, budget: Budget?) -> Trail {
   trail
 }
 
+// A walk of a journey, and what it has told its user so far.
+type Traveler {
+  journey: Journey,
+  walk: Walk,
+  story: Story,
+  // The first questions fail wherever this is true.
+  outages: List<Bool>,
+  questions: Int = 0,
+  // The node that the next advance has to ask about.
+  due: Int? = none,
+}
+
 // Tries the new budgets that come before the next advance, and returns whether each was accepted.
-fn change_budget(edit walk: Walk, journey: Journey, edit story: Story) -> List<Bool> {
+fn Traveler.change_budget(edit self) -> List<Bool> {
   var verdicts = List<Bool>()
-  for budget in journey.changes.get(story.advances.size) else [] {
-    could_prune = walk.can_prune()
-    is_accepted = walk.set_budget(budget.map(most => Size(most)))
-    expect walk.can_prune() == could_prune
-    if is_accepted { story.budget = budget }
+  for budget in @journey.changes.get(@story.advances.size) else [] {
+    could_prune = @walk.can_prune()
+    is_accepted = @walk.set_budget(budget.map(most => Size(most)))
+    expect @walk.can_prune() == could_prune
+    if is_accepted { @story.budget = budget }
     verdicts.push(is_accepted)
   }
 
   verdicts
 }
 
-// Walks to the end, and checks at each advance what was asked, and which nodes have which routes.
-// The first questions fail wherever `outages` is true, and each is retried.
-fn story_of(journey: Journey, outages: [Bool] = []) -> Story {
-  var walk = Walk.new(journey.starts(), journey.budget.map(most => Size(most)), journey.is_highest)
-  var story = Story { budget: journey.budget }
-  var due: Int? = none, questions = 0
-  story.verdicts = change_budget(edit walk, journey, edit story)
-  loop {
-    found = story.trails()
-    for node in 0..8 {
-      expect trail_to(walk, node) == found.first_where(trail => trail.end() == node)
-    }
+// Just the nodes that have been yielded have routes, and those haven't changed.
+fn Traveler.check_routes(self) {
+  found = @story.trails()
+  for node in 0..8 {
+    expect trail_to(@walk, node) == found.first_where(trail => trail.end() == node)
+  }
+}
 
-    yielded = walk.next(
-      node => {
-        expect node == due
-        questions += 1
-        if outages.get(questions - 1) == true { fail Unavailable {} }
-        due = none
-        steps(journey, node)
-      },
-      estimate: node => {
-        expect not story.estimated.has(node)
-        story.estimated[node] = story.advances.size
-        journey.estimate(node)
-      },
-    ) catch _ {
-      expect not walk.can_prune()
+// Calls `next` once, and checks what it asks.
+fn Traveler.try_next(edit self) -> Arrival<Int>? {
+  @walk.next(
+    node => {
+      expect node == @due
+      @questions += 1
+      if @outages.get(@questions - 1) == true { fail Unavailable {} }
+      @due = none
+      steps(@journey, node)
+    },
+    estimate: node => {
+      expect not @story.estimated.has(node)
+      @story.estimated[node] = @story.advances.size
+      @journey.estimate(node)
+    },
+  )
+}
+
+// Calls `next` until it doesn't fail, and adds what it yields to the story.
+fn Traveler.advance(edit self) -> Arrival<Int>? {
+  loop {
+    @check_routes()
+    yielded = @try_next() catch _ {
+      expect not @walk.can_prune()
 
       // Trying the same budgets again ends with the same one in force.
-      _ = change_budget(edit walk, journey, edit story)
+      _ = @change_budget()
       continue
     }
 
-    expect due is none and walk.can_prune() == (yielded is not none)
-    story.advances.push(yielded.map(arrival => checked_trail(walk, arrival, story.budget)))
-    if yielded is none and story.advances.size >= journey.changes.size { break }
-    story.verdicts += change_budget(edit walk, journey, edit story)
-    arrival = yielded else continue
-    if journey.prunes(arrival.node) { walk.prune() } else { due = arrival.node }
+    expect @due is none and @walk.can_prune() == (yielded is not none)
+    @story.advances.push(yielded.map(arrival => checked_trail(@walk, arrival, @story.budget)))
+    return yielded
+  }
+}
+
+fn Traveler.prune_or_go_on(edit self, node: Int) {
+  if @journey.prunes(node) { @walk.prune() } else { @due = node }
+}
+
+// Walks until it's over and every change of budget has been tried.
+fn story_of(journey: Journey, outages: [Bool] = []) -> Story {
+  walk = Walk.new(journey.starts(), journey.budget.map(most => Size(most)), journey.is_highest)
+  var traveler = Traveler { journey, walk, story: Story { budget: journey.budget }, outages }
+  traveler.story.verdicts = traveler.change_budget()
+  loop {
+    yielded = traveler.advance()
+    if yielded is none and traveler.story.advances.size >= journey.changes.size { break }
+    verdicts = traveler.change_budget()
+    traveler.story.verdicts += verdicts
+    if yielded is some(arrival) { traveler.prune_or_go_on(arrival.node) }
   }
 
-  expect walk.next(_ => panic("it asked")) is none
-  story
+  expect traveler.walk.next(_ => panic("it asked")) is none
+  traveler.story
 }
 
 // Generated lists are mostly short, so this draws graphs where routes often meet and compete.
