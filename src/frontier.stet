@@ -95,9 +95,6 @@ pub fn Frontier.find(self, node: N) -> Id? {
   if @entries.value_at(slot).status is :yielded(id) { id } else { none }
 }
 
-// Whether the node is waiting with a way that's dearer than this.
-fn Entry.would_gain_from(self, cost: Total) -> Bool { @status is :waiting(way) and cost < way.cost }
-
 // Keeps this way if the node is new, or is waiting with a dearer one. It's kept even if it's over
 // the budget, since a later one may be higher, but not if it's over the highest one.
 pub fn Frontier.offer(
@@ -129,7 +126,7 @@ pub fn Frontier.offer(
   var slot = @entries.size
   if @entries.position(node) is some(known) {
     edit entry = @entries.value_at(known)
-    if not entry.would_gain_from(cost) { return }
+    if entry.status is not :waiting(kept) or kept.cost <= cost { return }
     entry.status = :waiting(way)
     slot = known
   } else {
@@ -228,6 +225,11 @@ pub fn Frontier.take_first(edit self, budget: Size?, id: Id) -> (N, Way<M>)? {
 // The claims are written in terms of these definitions, which are never compiled.
 
 spec fn Frontier.entry(self, node: N) -> Entry<M>? { @entries.get(node) }
+
+// Whether the node is waiting with a way that's dearer than this.
+spec fn Entry.would_gain_from(self, cost: Int) -> Bool {
+  @status is :waiting(way) and cost < way.cost
+}
 
 // The way that's kept for a node, or none unless it's waiting.
 pub spec fn Frontier.way_of(self, node: N) -> Way<M>? {
